@@ -1,0 +1,59 @@
+// Machine 0 has these faults, and machine 1 runs empty at these times. Returns the spans of
+// machine 1, each with the number of the fault that it's blamed on.
+fn blame(faults: [(Second, Second)], waits: [(Second, Second)], delay: Size) -> List<Text> {
+  upstream = faults.map(((start, end)) => Stop { state: :fault, start, end })
+  downstream = waits.map(((start, end)) => Stop { state: :starved, start, end })
+  link(1, downstream, :starved, link(0, upstream, :starved, [], 0), delay).map(span => {
+    cause = if span.origin.machine == 0 { "fault {span.origin.stop}" } else { "unexplained" }
+    "{span.start}-{span.end} {cause}"
+  })
+}
+
+test "a wait is linked to a fault that's still going on" {
+  expect blame([(100, 200)], [(120, 200)], 30) == ["120-200 fault 0"]
+  expect blame([(100, 200)], [(100, 200)], 0) == ["100-200 fault 0"]
+}
+
+test "a short fault can be felt after it's over" {
+  expect blame([(100, 105)], [(125, 130)], 30) == ["125-130 fault 0"]
+}
+
+test "a fault isn't felt for longer than the delay" {
+  expect blame([(100, 200)], [(120, 260)], 30) == ["120-230 fault 0", "230-260 unexplained"]
+  expect blame([(100, 200)], [(229, 231)], 30) == ["229-230 fault 0", "230-231 unexplained"]
+  expect blame([(100, 200)], [(230, 240)], 30) == ["230-240 unexplained"]
+}
+
+test "a fault isn't blamed for the seconds before it" {
+  expect blame([(100, 200)], [(90, 200)], 30) == ["90-100 unexplained", "100-200 fault 0"]
+  expect blame([(100, 200)], [(90, 100)], 30) == ["90-100 unexplained"]
+}
+
+test "a stumble at the restart doesn't take the end of a long jam" {
+  expect blame([(100, 160), (165, 167)], [(130, 190)], 40) == ["130-190 fault 0"]
+  expect blame([(100, 160), (165, 167)], [(130, 192)], 40) == ["130-190 fault 0", "190-192 fault 1"]
+}
+
+test "a stumble that the conveyor absorbed only takes its own length from a later jam" {
+  expect blame([(0, 3), (100, 900)], [(400, 900)], 600) == ["400-403 fault 0", "403-900 fault 1"]
+}
+
+test "gaps that follow each other down a conveyor keep their own faults" {
+  expect blame([(100, 105), (110, 115)], [(130, 135), (140, 145)], 60)
+    == ["130-135 fault 0", "140-145 fault 1"]
+}
+
+test "a new wait goes to a new fault, once the last has been blamed" {
+  expect blame([(100, 200), (220, 300)], [(130, 200), (250, 300)], 60)
+    == ["130-200 fault 0", "250-300 fault 1"]
+}
+
+test "a machine that runs a straggler goes back to waiting for the same fault" {
+  expect blame([(100, 200)], [(110, 120), (122, 210)], 30) == ["110-120 fault 0", "122-210 fault 0"]
+}
+
+test "a blocked neighbor doesn't explain running empty" {
+  upstream = link(0, [Stop { state: :blocked, start: 0, end: 9 }], :starved, [], 0)
+  expect link(1, [Stop { state: :starved, start: 2, end: 9 }], :starved, upstream, 5)
+    == [Span { state: :starved, start: 2, end: 9, origin: Origin { machine: 1, stop: 0 } }]
+}

@@ -1,0 +1,11 @@
+// What the machines did, before anything is blamed on anything.
+
+// Seconds since the start of 1970. The range holds every date up to the year 9999.
+pub type Second = Int where -(1 << 40) <= it <= 1 << 40
+
+// Why a machine is standing still. A starved machine has run empty, and a blocked one has nowhere
+// to unload. Those two are waits, which another machine may be responsible for.
+pub type State = fault | starved | blocked
+
+// A machine stood still from `start` up to, but not including, `end`.
+pub data Stop { state: State, start: Second, end: Second, reason: Text = "" } where start < end
