@@ -7,6 +7,8 @@ import ./stops { Second }
 // were UTC, so it can't be compared with one that has an offset.
 pub data Time { moment: Moment, offset: time.Offset? }
 
+pub const expected_form = "a time such as 2027-01-06 08:30:00"
+
 // Reads 2027-01-06 08:30:00, where the space may be a T, and a fraction and an offset may follow.
 pub fn Time.read(text: Str) -> Time? {
   standard = text.replace(" ", "T")
