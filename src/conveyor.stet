@@ -9,6 +9,8 @@ pub data Origin { machine: Size, stop: Size }
 // A stop, or a part of one, whose seconds all have the same origin.
 pub data Span { state: State, start: Second, end: Second, origin: Origin } where start < end
 
+pub fn Span.seconds(self) -> Size { @end - @start }
+
 // A stop can still be felt across a conveyor for `delay` seconds after it has ended.
 fn Span.felt_until(self, delay: Size) -> Int { @end + delay }
 
@@ -22,7 +24,7 @@ fn find_cause(neighbor: [Span], delay: Size, now: Second, edit used: Size) -> (O
 
   var owed = 0
   if used < neighbor.size and neighbor[used].start <= now {
-    owed = neighbor[used].end - neighbor[used].start
+    owed = neighbor[used].seconds()
     used += 1
   }
 
