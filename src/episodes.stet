@@ -1,6 +1,8 @@
 // Gathers the spans that share an origin into episodes, and ranks the faults among them.
 
+import ./changes { ChangeLog }
 import ./conveyor { Origin, Span }
+import ./layout { Layout }
 import ./stops { Stop }
 import ./tracing { History }
 
@@ -30,15 +32,23 @@ fn effects_in_order(traced: [List<Span>]) -> List<Effect> {
   effects
 }
 
-// Returns the episodes in the order that they began. `traced` has the spans of each machine.
-pub fn gather(line: [History], traced: [List<Span>]) -> List<Episode> {
-  groups = effects_in_order(traced).group_by(effect => effect.span.origin)
+// Returns the episodes in the order that they began.
+fn gather(line: [History]) -> List<Episode> {
+  groups = effects_in_order(tracing.trace_line(line)).group_by(effect => effect.span.origin)
   groups.entry_list().map(group => Episode {
     origin: group.key,
     cause: line[group.key.machine].stops[group.key.stop],
     effects: group.value,
     seconds_lost: group.value.sum(effect => effect.seconds_lost(line.size - 1)),
   })
+}
+
+pub fn find(layout: Layout, log: ChangeLog) -> List<Episode> {
+  gather(List.filled_by(layout.machines.size, at => History {
+    stops: log.machines[at].stops,
+    upstream_delay: layout.machines[at].upstream_delay,
+    downstream_delay: layout.machines[at].downstream_delay,
+  }))
 }
 
 // Returns the positions of the episodes that are faults, costliest first, and earliest in a tie.

@@ -7,7 +7,7 @@ fn episodes_of(machines: [List<(State, Second, Second)>]) -> List<Episode> {
     downstream_delay: 5,
   })
 
-  gather(line, tracing.trace_line(line))
+  gather(line)
 }
 
 test "an episode lists its cause first, even if a machine before it stopped in the same second" {

@@ -6,7 +6,6 @@ import ./changes { ChangeLog }
 import ./clock { Style, duration }
 import ./episodes { Effect, Episode }
 import ./layout { Layout, Machine }
-import ./tracing { History }
 
 type Report { machines: [Machine], log: read ChangeLog, episodes: [Episode], style: Style }
 
@@ -145,13 +144,7 @@ fn Report.add_downtimes(self, edit out: Text) {
 }
 
 pub fn write(layout: Layout, log: ChangeLog) -> Text {
-  line = List.filled_by(layout.machines.size, at => History {
-    stops: log.machines[at].stops,
-    upstream_delay: layout.machines[at].upstream_delay,
-    downstream_delay: layout.machines[at].downstream_delay,
-  })
-
-  found = episodes.gather(line, tracing.trace_line(line))
+  found = episodes.find(layout, log)
   style = Style.new(log.start.second(), log.end.second(), log.start.offset)
   report = Report { machines: layout.machines, log, episodes: found, style }
 
