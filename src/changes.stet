@@ -3,7 +3,7 @@
 import ./clock { Time }
 import ./layout { Layout }
 import ./sheet { Mistake, Row }
-import ./stops { Second, State, Stop }
+import ./stops { Second, State, Stop, stops_in_order }
 
 // A machine entered this state, which is none if it's running. Only a fault has a reason.
 type Change { time: Time, state: State?, reason: Text }
@@ -26,8 +26,20 @@ fn read_change(row: Row) -> Change {
   Change { time, state, reason: if state == :fault { row.cell("reason") } else { "" } }
 }
 
+spec fn changes_in_order(changes: [Change]) -> Bool {
+  every later in 0..changes.size {
+    every earlier in 0..later {
+      changes[earlier].time.second() <= changes[later].time.second()
+    }
+  }
+}
+
 // Returns each machine's changes in order of time. Those at the same time keep the file's order.
 fn read_changes(text: Str, layout: Layout) -> List<List<Change>> {
+  claim if succeeds {
+    every changes in result { changes_in_order(changes) }
+  }
+
   var positions = Map<Text, Size>()
   for position, machine in layout.machines { positions[machine.name] = position }
 
@@ -44,8 +56,7 @@ fn read_changes(text: Str, layout: Layout) -> List<List<Change>> {
     by_machine[position].push(change)
   })
 
-  for edit changes in by_machine { changes.sort_by(change => change.time.moment) }
-  by_machine
+  by_machine.map(changes => changes.sorted_by(change => change.time.moment))
 }
 
 // Adds a stop, or lengthens the last one if this only repeats its state.
@@ -62,8 +73,16 @@ fn add_stop(edit stops: List<Stop>, stop: Stop) {
 
 // Each change holds until the next one, and the last until the log ends.
 fn stops_of(changes: [Change], log_end: Second) -> List<Stop> {
+  proved require changes_in_order(changes)
+  claim stops_in_order(result)
+
   var stops = List<Stop>(), reason = ""
   for at, change in changes {
+    invariant stops_in_order(stops)
+    invariant if at < changes.size {
+      every stop in stops { stop.end <= changes[at].time.second() }
+    }
+
     // A fault that's repeated without its reason is still the same fault.
     if change.state != :fault or not change.reason.is_empty() { reason = change.reason }
 
@@ -90,6 +109,10 @@ fn check_end(end: Time, last_change: Time) {
 // Reads a CSV file with a row for each change, in any order. The log lasts until `given_end`, or
 // else until its last change.
 pub fn parse(text: Str, layout: Layout, given_end: Time? = none) -> ChangeLog {
+  claim if succeeds {
+    every machine in result.machines { stops_in_order(machine.stops) }
+  }
+
   by_machine = read_changes(text, layout)
   firsts = by_machine.filter_map(changes => changes.first()?.time)
   lasts = by_machine.filter_map(changes => changes.last()?.time)

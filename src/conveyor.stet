@@ -1,6 +1,6 @@
 // Links a machine's waits to the stops of its neighbor, across the conveyor between them.
 
-import ./stops { Second, State, Stop }
+import ./stops { Second, State, Stop, stops_in_order }
 
 // The stop that a chain of waits leads back to, by its machine's position in the line and its own
 // among that machine's stops. It's an original fault, or else a wait that nothing explains.
@@ -14,12 +14,94 @@ pub fn Span.seconds(self) -> Size { @end - @start }
 // A stop can still be felt across a conveyor for `delay` seconds after it has ended.
 fn Span.felt_until(self, delay: Size) -> Int { @end + delay }
 
+pub spec fn Span.covers(self, state: State, second: Int) -> Bool {
+  @state == state and @start <= second < @end
+}
+
+pub spec fn Span.is_felt(self, delay: Int, second: Int) -> Bool { @start <= second < @end + delay }
+
+pub spec fn spans_in_order(spans: [Span]) -> Bool {
+  every later in 0..spans.size {
+    every earlier in 0..later { spans[earlier].end <= spans[later].start }
+  }
+}
+
+// At this second, the neighbor was stopped by `origin`, or had been within the delay.
+pub spec fn passes_on(neighbor: [Span], delay: Int, second: Int, origin: Origin) -> Bool {
+  any span in neighbor { span.is_felt(delay, second) and span.origin == origin }
+}
+
+// At this second, the neighbor has no stop that could be felt.
+pub spec fn is_quiet(neighbor: [Span], delay: Int, second: Int) -> Bool {
+  every span in neighbor { not span.is_felt(delay, second) }
+}
+
+// The span is blamed on the neighbor wherever it can be, and only otherwise on `own`.
+spec fn Span.is_blamed_fairly(self, own: Origin, neighbor: [Span], delay: Int) -> Bool {
+  every second in @start..@end {
+    passes_on(neighbor, delay, second, @origin)
+      or (@origin == own and is_quiet(neighbor, delay, second))
+  }
+}
+
+// The span's origin is the stop that it's a part of.
+pub spec fn Span.is_own(self, machine: Int, stops: [Stop]) -> Bool {
+  @origin.machine == machine
+    and @origin.stop < stops.size
+    and stops[@origin.stop].state == @state
+    and stops[@origin.stop].start <= @start
+    and @end <= stops[@origin.stop].end
+}
+
+// A fault is its own origin. A wait is blamed on the neighbor if it can be, or else on itself.
+pub spec fn Span.is_linked(
+  self,
+  machine: Int,
+  stops: [Stop],
+  neighbor: [Span],
+  delay: Int,
+) -> Bool {
+  if @state == :fault { return @is_own(machine, stops) }
+  every second in @start..@end {
+    passes_on(neighbor, delay, second, @origin)
+      or (@is_own(machine, stops) and is_quiet(neighbor, delay, second))
+  }
+}
+
+// The spans' faults are just the machine's faults, each of them whole.
+pub spec fn has_the_faults(spans: [Span], machine: Int, stops: [Stop]) -> Bool {
+  every span: Span {
+    if span.state == :fault { spans.has(span) == span.is_whole_stop(machine, stops) }
+  }
+}
+
+pub spec fn Span.is_whole_stop(self, machine: Int, stops: [Stop]) -> Bool {
+  @is_own(machine, stops)
+    and @start == stops[@origin.stop].start
+    and @end == stops[@origin.stop].end
+}
+
+spec fn have_started(neighbor: [Span], used: Int, second: Int) -> Bool {
+  used <= neighbor.size and every at in 0..used { neighbor[at].start <= second }
+}
+
 // Finds the neighbor's span that's responsible for the second `now`, and the time at which to ask
 // again. The first `used` spans have been blamed already, or are too old to blame.
 //
 // Stops cross a conveyor in order, so the oldest unused one comes first, and is blamed for as long
 // as it lasted. Blaming the newest would charge the end of a long jam to a stumble at the restart.
 fn find_cause(neighbor: [Span], delay: Size, now: Second, edit used: Size) -> (Origin?, Int) {
+  proved require spans_in_order(neighbor), have_started(neighbor, used, now)
+  claim have_started(neighbor, used, now)
+  claim result.1 > now
+  claim every second in now..result.1 {
+    if result.0 is some(origin) {
+      passes_on(neighbor, delay, second, origin)
+    } else {
+      is_quiet(neighbor, delay, second)
+    }
+  }
+
   while used < neighbor.size and neighbor[used].felt_until(delay) <= now { used += 1 }
 
   var owed = 0
@@ -55,8 +137,37 @@ fn split_wait(
   delay: Size,
   edit used: Size,
 ) -> List<Span> {
+  proved require spans_in_order(neighbor), have_started(neighbor, used, wait.start)
+  claim have_started(neighbor, used, wait.end)
+  claim spans_in_order(result)
+  claim every span in result {
+    span.state == wait.state
+      and wait.start <= span.start
+      and span.end <= wait.end
+      and span.is_blamed_fairly(own, neighbor, delay)
+  }
+
+  claim every state: State, second: Second {
+    result.count(span => span.covers(state, second)) == Int(wait.covers(state, second))
+  }
+
   var spans = List<Span>(), now = wait.start
   while now < wait.end {
+    invariant wait.start <= now <= wait.end
+    invariant have_started(neighbor, used, now)
+    invariant spans_in_order(spans)
+    invariant every span in spans {
+      span.state == wait.state
+        and wait.start <= span.start
+        and span.end <= now
+        and span.is_blamed_fairly(own, neighbor, delay)
+    }
+
+    invariant every state: State, second: Second {
+      spans.count(span => span.covers(state, second))
+        == Int(wait.covers(state, second) and second < now)
+    }
+
     (cause, until) = find_cause(neighbor, delay, now, edit used)
     end = min(until, wait.end)
     add_span(edit spans, Span { state: wait.state, start: now, end, origin: cause else own })
@@ -79,8 +190,46 @@ pub fn link(
   neighbor: [Span],
   delay: Size,
 ) -> List<Span> {
+  proved require stops_in_order(stops), spans_in_order(neighbor)
+  claim spans_in_order(result)
+  claim has_the_faults(result, machine, stops)
+  claim every span in result {
+    (span.state == :fault or span.state == wait) and span.is_linked(machine, stops, neighbor, delay)
+  }
+
+  claim every state: State, second: Second {
+    if state == :fault or state == wait {
+      result.count(span => span.covers(state, second))
+        == stops.count(stop => stop.covers(state, second))
+    }
+  }
+
   var spans = List<Span>(), used: Size = 0
   for index, stop in stops {
+    invariant every span: Span {
+      if span.state == :fault {
+        spans.has(span) == (span.is_whole_stop(machine, stops) and span.origin.stop < index)
+      }
+    }
+
+    invariant every later in index..stops.size { have_started(neighbor, used, stops[later].start) }
+    invariant every later in index..stops.size {
+      every span in spans { span.end <= stops[later].start }
+    }
+
+    invariant spans_in_order(spans)
+    invariant every span in spans {
+      (span.state == :fault or span.state == wait)
+        and span.is_linked(machine, stops, neighbor, delay)
+    }
+
+    invariant every state: State, second: Second {
+      if state == :fault or state == wait {
+        spans.count(span => span.covers(state, second))
+          == stops[..index].count(done => done.covers(state, second))
+      }
+    }
+
     own = Origin { machine, stop: index }
     if stop.state == :fault {
       spans.push(Span { state: :fault, start: stop.start, end: stop.end, origin: own })

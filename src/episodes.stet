@@ -3,8 +3,8 @@
 import ./changes { ChangeLog }
 import ./conveyor { Origin, Span }
 import ./layout { Layout }
-import ./stops { Stop }
-import ./tracing { History }
+import ./stops { Stop, stops_in_order }
+import ./tracing { History, is_in_order }
 
 pub data Effect { machine: Size, span: Span }
 
@@ -34,6 +34,8 @@ fn effects_in_order(traced: [List<Span>]) -> List<Effect> {
 
 // Returns the episodes in the order that they began.
 fn gather(line: [History]) -> List<Episode> {
+  proved require is_in_order(line)
+
   groups = effects_in_order(tracing.trace_line(line)).group_by(effect => effect.span.origin)
   groups.entry_list().map(group => Episode {
     origin: group.key,
@@ -44,6 +46,8 @@ fn gather(line: [History]) -> List<Episode> {
 }
 
 pub fn find(layout: Layout, log: ChangeLog) -> List<Episode> {
+  proved require every machine in log.machines { stops_in_order(machine.stops) }
+
   gather(List.filled_by(layout.machines.size, at => History {
     stops: log.machines[at].stops,
     upstream_delay: layout.machines[at].upstream_delay,

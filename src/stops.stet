@@ -9,3 +9,14 @@ pub type State = fault | starved | blocked
 
 // A machine stood still from `start` up to, but not including, `end`.
 pub data Stop { state: State, start: Second, end: Second, reason: Text = "" } where start < end
+
+pub spec fn Stop.covers(self, state: State, second: Int) -> Bool {
+  @state == state and @start <= second < @end
+}
+
+// The stops are in order of time, and don't overlap.
+pub spec fn stops_in_order(stops: [Stop]) -> Bool {
+  every later in 0..stops.size {
+    every earlier in 0..later { stops[earlier].end <= stops[later].start }
+  }
+}

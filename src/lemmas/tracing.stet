@@ -1,0 +1,79 @@
+// Lemmas for the claims in tracing.stet.
+
+part of tracing
+
+spec fn have_same_spans(a: [Span], b: [Span]) -> Bool {
+  (every span in a { b.has(span) }) and every span in b { a.has(span) }
+}
+
+// An origin that's possible for the neighbor is possible for the machine that's linked to it.
+proof fn origins_pass_on(
+  line: [History],
+  machine: Int,
+  spans: [Span],
+  wait: State,
+  neighbor: [Span],
+  delay: Int,
+) {
+  require 0 <= machine < line.size, wait != :fault
+  require neighbor.is_empty()
+    or is_followed(line, if wait == :starved { machine - 1 } else { machine + 1 }, neighbor, wait)
+  require every span in spans {
+    (span.state == :fault or span.state == wait)
+      and span.is_linked(machine, line[machine].stops, neighbor, delay)
+  }
+
+  claim every span in spans { has_possible_origin(line, machine, span) }
+
+  prove every span in spans { has_possible_origin(line, machine, span) } by {
+    prove span.is_own(machine, line[machine].stops)
+      or conveyor.passes_on(neighbor, delay, span.start, span.origin)
+  }
+}
+
+// Being linked depends only on which spans the neighbor has, and not on their order.
+proof fn links_carry_over(
+  spans: [Span],
+  machine: Int,
+  stops: [Stop],
+  a: [Span],
+  b: [Span],
+  delay: Int,
+) {
+  require have_same_spans(a, b)
+  require every span in spans { span.is_linked(machine, stops, a, delay) }
+  claim every span in spans { span.is_linked(machine, stops, b, delay) }
+}
+
+proof fn combining_loses_nothing(
+  line: [History],
+  machine: Int,
+  shortages: [Span],
+  backups: [Span],
+  both: [Span],
+) {
+  require is_followed(line, machine, shortages, :starved),
+    is_followed(line, machine, backups, :blocked)
+  require both == shortages + backups.filter(span => span.state == :blocked)
+  claim every state: State { accounts_for(both, line[machine].stops, state) }
+  claim has_the_faults(both, machine, line[machine].stops)
+  claim have_same_spans(shortages, felt_by(both, :starved))
+  claim have_same_spans(backups, felt_by(both, :blocked))
+  claim every span in both { has_possible_origin(line, machine, span) }
+  claim every span in both {
+    if span.state == :blocked { backups.has(span) } else { shortages.has(span) }
+  }
+
+  blocked = backups.filter(span => span.state == :blocked)
+  prove every second: Second {
+    shortages.count(span => span.covers(:blocked, second)) == 0
+      and blocked.count(span => span.covers(:fault, second)) == 0
+      and blocked.count(span => span.covers(:starved, second)) == 0
+      and blocked.count(span => span.covers(:blocked, second))
+        == backups.count(span => span.covers(:blocked, second))
+  }
+
+  prove accounts_for(both, line[machine].stops, :fault)
+  prove accounts_for(both, line[machine].stops, :starved)
+  prove accounts_for(both, line[machine].stops, :blocked)
+}
