@@ -1,6 +1,6 @@
 // Links a machine's waits to the stops of its neighbor, across the conveyor between them.
 
-import ./stops { Second, State, Stop, stops_in_order }
+import ./stops { Second, State, Stop, stop_seconds, stops_in_order }
 
 // The stop that a chain of waits leads back to, by its machine's position in the line and its own
 // among that machine's stops. It's an original fault, or else a wait that nothing explains.
@@ -19,6 +19,10 @@ pub spec fn Span.covers(self, state: State, second: Int) -> Bool {
 }
 
 pub spec fn Span.is_felt(self, delay: Int, second: Int) -> Bool { @start <= second < @end + delay }
+
+pub spec fn span_seconds(spans: [Span], state: State) -> Int {
+  spans.sum(span => if span.state == state { span.end - span.start } else { 0 })
+}
 
 pub spec fn spans_in_order(spans: [Span]) -> Bool {
   every later in 0..spans.size {
@@ -139,6 +143,7 @@ fn split_wait(
 ) -> List<Span> {
   proved require spans_in_order(neighbor), have_started(neighbor, used, wait.start)
   claim have_started(neighbor, used, wait.end)
+  claim result.sum(span => span.end - span.start) == wait.end - wait.start
   claim spans_in_order(result)
   claim every span in result {
     span.state == wait.state
@@ -154,6 +159,7 @@ fn split_wait(
   var spans = List<Span>(), now = wait.start
   while now < wait.end {
     invariant wait.start <= now <= wait.end
+    invariant spans.sum(span => span.end - span.start) == now - wait.start
     invariant have_started(neighbor, used, now)
     invariant spans_in_order(spans)
     invariant every span in spans {
@@ -193,6 +199,12 @@ pub fn link(
   proved require stops_in_order(stops), spans_in_order(neighbor)
   claim spans_in_order(result)
   claim has_the_faults(result, machine, stops)
+  claim every state: State {
+    if state == :fault or state == wait {
+      span_seconds(result, state) == stop_seconds(stops, state)
+    }
+  }
+
   claim every span in result {
     (span.state == :fault or span.state == wait) and span.is_linked(machine, stops, neighbor, delay)
   }
@@ -206,6 +218,12 @@ pub fn link(
 
   var spans = List<Span>(), used: Size = 0
   for index, stop in stops {
+    invariant every state: State {
+      if state == :fault or state == wait {
+        span_seconds(spans, state) == stop_seconds(stops[..index], state)
+      }
+    }
+
     invariant every span: Span {
       if span.state == :fault {
         spans.has(span) == (span.is_whole_stop(machine, stops) and span.origin.stop < index)

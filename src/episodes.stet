@@ -1,10 +1,12 @@
 // Gathers the spans that share an origin into episodes, and ranks the faults among them.
 
+part lemmas/episodes
+
 import ./changes { ChangeLog }
 import ./conveyor { Origin, Span }
 import ./layout { Layout }
-import ./stops { Stop, stops_in_order }
-import ./tracing { History, is_in_order }
+import ./stops { Second, State, Stop, stop_seconds, stops_in_order }
+import ./tracing { History, has_possible_origin, is_in_order }
 
 pub data Effect { machine: Size, span: Span }
 
@@ -22,27 +24,234 @@ fn Effect.seconds_lost(self, last_machine: Int) -> Int {
   if @machine == last_machine { @span.seconds() } else { 0 }
 }
 
+spec fn Effect.covers(self, machine: Int, state: State, second: Int) -> Bool {
+  @machine == machine and @span.covers(state, second)
+}
+
+spec fn times_listed(effects: [Effect], machine: Int, state: State, second: Int) -> Int {
+  effects.count(effect => effect.covers(machine, state, second))
+}
+
+spec fn times_blamed(episodes: [Episode], machine: Int, state: State, second: Int) -> Int {
+  episodes.sum(episode => times_listed(episode.effects, machine, state, second))
+}
+
+spec fn seconds_at(effects: [Effect], machine: Int) -> Int {
+  effects.sum(effect => if effect.machine == machine {
+    effect.span.end - effect.span.start
+  } else {
+    0
+  })
+}
+
 // Lists every span by its start. Among those that start together, causes come before effects.
 fn effects_in_order(traced: [List<Span>]) -> List<Effect> {
+  claim every effect in result {
+    effect.machine < traced.size and traced[effect.machine].has(effect.span)
+  }
+
+  claim every machine, spans in traced {
+    every span in spans { result.has(Effect { machine, span }) }
+  }
+
+  claim every machine, spans in traced {
+    seconds_at(result, machine) == spans.sum(span => span.end - span.start)
+  }
+
+  claim every machine, spans in traced {
+    every state: State, second: Second {
+      times_listed(result, machine, state, second)
+        == spans.count(span => span.covers(state, second))
+    }
+  }
+
   var effects = List<Effect>()
-  for machine, spans in traced { effects.append(spans.map(span => Effect { machine, span })) }
+  for machine, spans in traced {
+    invariant every effect in effects {
+      effect.machine < machine and traced[effect.machine].has(effect.span)
+    }
+
+    invariant every done in 0..machine {
+      every span in traced[done] { effects.has(Effect { machine: done, span }) }
+    }
+
+    invariant every done in 0..traced.size {
+      seconds_at(effects, done)
+        == if done < machine { traced[done].sum(span => span.end - span.start) } else { 0 }
+    }
+
+    invariant every done in 0..traced.size {
+      every state: State, second: Second {
+        times_listed(effects, done, state, second)
+          == if done < machine { traced[done].count(span => span.covers(state, second)) } else { 0 }
+      }
+    }
+
+    effects.append(spans.map(span => Effect { machine, span }))
+  }
+
   effects.sort_by(
     effect => (effect.span.start, (effect.machine - effect.span.origin.machine).abs())
   )
   effects
 }
 
+fn group_by_origin(line: [History], effects: [Effect]) -> List<Episode> {
+  claim every machine: Size, state: State, second: Second {
+    times_blamed(result, machine, state, second) == times_listed(effects, machine, state, second)
+  }
+
+  claim result.sum(episode => episode.seconds_lost) == seconds_at(effects, line.size - 1)
+  claim every episode in result { episode.is_made_from(line, effects) }
+  claim every later, episode in result {
+    every earlier in 0..later { result[earlier].origin != episode.origin }
+  }
+
+  claim every effect in effects {
+    any episode in result { episode.origin == effect.span.origin }
+  }
+
+  groups = effects.group_by(effect => effect.span.origin)
+  entries = groups.entry_list()
+  var found = List<Episode>()
+  for at, group in entries {
+    invariant found.size == at
+    invariant every done, episode in found {
+      episode.origin == entries[done].key and episode.is_made_from(line, effects)
+    }
+
+    invariant found.sum(episode => episode.seconds_lost)
+      == entries[..at].sum(entry => seconds_at(entry.value, line.size - 1))
+    invariant every machine: Size, state: State, second: Second {
+      times_blamed(found, machine, state, second)
+        == entries[..at].sum(entry => times_listed(entry.value, machine, state, second))
+    }
+
+    found.push(Episode {
+      origin: group.key,
+      cause: line[group.key.machine].stops[group.key.stop],
+      effects: group.value,
+      seconds_lost: group.value.sum(effect => effect.seconds_lost(line.size - 1)),
+    })
+  }
+
+  prove entries.sum(entry => seconds_at(entry.value, line.size - 1))
+      == seconds_at(effects, line.size - 1) by {
+    sum_by_groups(
+      effects,
+      effect => effect.span.origin,
+      groups,
+      effect => if effect.machine == line.size - 1 {
+        effect.span.end - effect.span.start
+      } else {
+        0
+      },
+    )
+  }
+
+  prove every machine: Size, state: State, second: Second {
+    entries.sum(entry => times_listed(entry.value, machine, state, second))
+      == times_listed(effects, machine, state, second)
+  } by {
+    sum_by_groups(
+      effects,
+      effect => effect.span.origin,
+      groups,
+      effect => Int(effect.covers(machine, state, second)),
+    )
+  }
+
+  found
+}
+
+spec fn Episode.is_made_from(self, line: [History], effects: [Effect]) -> Bool {
+  @origin.machine < line.size
+    and @origin.stop < line[@origin.machine].stops.size
+    and @cause == line[@origin.machine].stops[@origin.stop]
+    and @seconds_lost == seconds_at(@effects, line.size - 1)
+    and every effect in @effects { effects.has(effect) and effect.span.origin == @origin }
+}
+
 // Returns the episodes in the order that they began.
 fn gather(line: [History]) -> List<Episode> {
   proved require is_in_order(line)
 
-  groups = effects_in_order(tracing.trace_line(line)).group_by(effect => effect.span.origin)
-  groups.entry_list().map(group => Episode {
-    origin: group.key,
-    cause: line[group.key.machine].stops[group.key.stop],
-    effects: group.value,
-    seconds_lost: group.value.sum(effect => effect.seconds_lost(line.size - 1)),
-  })
+  // Each stopped second is in one episode, and no other second is in any.
+  claim every machine, history in line {
+    every state: State, second: Second {
+      times_blamed(result, machine, state, second)
+        == history.stops.count(stop => stop.covers(state, second))
+    }
+  }
+
+  // An episode's cause started no later than its effects, and lies in the right direction from
+  // each.
+  claim every episode in result {
+    episode.cause == line[episode.origin.machine].stops[episode.origin.stop]
+      and every effect in episode.effects {
+        effect.span.origin == episode.origin
+          and has_possible_origin(line, effect.machine, effect.span)
+      }
+  }
+
+  // Each fault has one episode.
+  claim every later, episode in result {
+    every earlier in 0..later { result[earlier].origin != episode.origin }
+  }
+
+  claim every machine, history in line {
+    every index, stop in history.stops {
+      if stop.state == :fault {
+        any episode in result { episode.origin == Origin { machine, stop: index } }
+      }
+    }
+  }
+
+  // The losses are the last machine's stopped time, and add up to all of it.
+  claim every episode in result {
+    episode.seconds_lost == seconds_at(episode.effects, line.size - 1)
+  }
+
+  claim if line.size > 0 {
+    result.sum(episode => episode.seconds_lost)
+      == line[line.size - 1].stops.sum(stop => stop.end - stop.start)
+  }
+
+  traced = tracing.trace_line(line)
+  effects = effects_in_order(traced)
+  prove every machine, history in line {
+    every state: State, second: Second {
+      times_listed(effects, machine, state, second)
+        == history.stops.count(stop => stop.covers(state, second))
+    }
+  } by {
+    prove tracing.accounts_for(traced[machine], history.stops, state)
+  }
+
+  found = group_by_origin(line, effects)
+  prove every machine, history in line {
+    every index, stop in history.stops {
+      if stop.state == :fault {
+        any effect in effects { effect.span.origin == Origin { machine, stop: index } }
+      }
+    }
+  } by {
+    prove traced[machine].has(Span {
+      state: :fault,
+      start: stop.start,
+      end: stop.end,
+      origin: Origin { machine, stop: index },
+    })
+  }
+
+  prove every machine, spans in traced {
+    spans.sum(span => span.end - span.start)
+      == line[machine].stops.sum(stop => stop.end - stop.start)
+  } by {
+    states_add_up(spans, line[machine].stops)
+  }
+
+  found
 }
 
 pub fn find(layout: Layout, log: ChangeLog) -> List<Episode> {
@@ -57,6 +266,15 @@ pub fn find(layout: Layout, log: ChangeLog) -> List<Episode> {
 
 // Returns the positions of the episodes that are faults, costliest first, and earliest in a tie.
 pub fn rank(episodes: [Episode]) -> List<Int> {
+  claim every at in result { 0 <= at < episodes.size }
+  claim every at, episode in episodes { result.has(at) == (episode.cause.state == :fault) }
+  claim every place, later in result {
+    every earlier in result[..place] {
+      episodes[earlier].seconds_lost > episodes[later].seconds_lost
+        or (episodes[earlier].seconds_lost == episodes[later].seconds_lost and earlier < later)
+    }
+  }
+
   var faults = List.filled_by(episodes.size, at => at).filter(at => episodes[at].is_fault())
   faults.sort_by(at => -episodes[at].seconds_lost)
   faults

@@ -20,3 +20,7 @@ pub spec fn stops_in_order(stops: [Stop]) -> Bool {
     every earlier in 0..later { stops[earlier].end <= stops[later].start }
   }
 }
+
+pub spec fn stop_seconds(stops: [Stop], state: State) -> Int {
+  stops.sum(stop => if stop.state == state { stop.end - stop.start } else { 0 })
+}
