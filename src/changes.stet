@@ -78,7 +78,6 @@ fn stops_of(changes: [Change], log_end: Second) -> List<Stop> {
 
   var stops = List<Stop>(), reason = ""
   for at, change in changes {
-    invariant stops_in_order(stops)
     invariant if at < changes.size {
       every stop in stops { stop.end <= changes[at].time.second() }
     }

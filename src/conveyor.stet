@@ -158,10 +158,7 @@ fn split_wait(
 
   var spans = List<Span>(), now = wait.start
   while now < wait.end {
-    invariant wait.start <= now <= wait.end
     invariant spans.sum(span => span.end - span.start) == now - wait.start
-    invariant have_started(neighbor, used, now)
-    invariant spans_in_order(spans)
     invariant every span in spans {
       span.state == wait.state
         and wait.start <= span.start

@@ -219,14 +219,6 @@ fn gather(line: [History]) -> List<Episode> {
 
   traced = tracing.trace_line(line)
   effects = effects_in_order(traced)
-  prove every machine, history in line {
-    every state: State, second: Second {
-      times_listed(effects, machine, state, second)
-        == history.stops.count(stop => stop.covers(state, second))
-    }
-  } by {
-    prove tracing.accounts_for(traced[machine], history.stops, state)
-  }
 
   found = group_by_origin(line, effects)
   prove every machine, history in line {

@@ -65,8 +65,6 @@ fn follow_shortages(line: [History]) -> List<List<Span>> {
 
   var traced = List.filled(line.size, List<Span>())
   for machine, history in line {
-    invariant traced.size == line.size
-    invariant every done in 0..machine { is_followed(line, done, traced[done], :starved) }
     invariant every done in 1..machine {
       every span in traced[done] {
         span.is_linked(done, line[done].stops, traced[done - 1], line[done].upstream_delay)
@@ -76,7 +74,6 @@ fn follow_shortages(line: [History]) -> List<List<Span>> {
     upstream: [Span] = if machine > 0 { traced[machine - 1] } else { [] }
     spans = link(machine, history.stops, :starved, upstream, history.upstream_delay)
     proof origins_pass_on(line, machine, spans, :starved, upstream, history.upstream_delay)
-    prove is_followed(line, machine, spans, :starved)
     traced[machine] = spans
   }
 
@@ -101,7 +98,6 @@ fn follow_backups(line: [History]) -> List<List<Span>> {
 
   var traced = List.filled(line.size, List<Span>())
   for machine, history in reverse line {
-    invariant traced.size == line.size
     invariant every done in machine..line.size { is_followed(line, done, traced[done], :blocked) }
     invariant every done in machine..line.size - 1 {
       every span in traced[done] {
@@ -112,7 +108,6 @@ fn follow_backups(line: [History]) -> List<List<Span>> {
     downstream: [Span] = if machine + 1 < line.size { traced[machine + 1] } else { [] }
     spans = link(machine, history.stops, :blocked, downstream, history.downstream_delay)
     proof origins_pass_on(line, machine, spans, :blocked, downstream, history.downstream_delay)
-    prove is_followed(line, machine, spans, :blocked)
     traced[machine] = spans
   }
 

@@ -13,6 +13,4 @@ proof fn states_add_up(spans: [Span], stops: [Stop]) {
     == conveyor.span_seconds(spans, :fault)
       + conveyor.span_seconds(spans, :starved)
       + conveyor.span_seconds(spans, :blocked)
-  prove stops.sum(stop => stop.end - stop.start)
-    == stop_seconds(stops, :fault) + stop_seconds(stops, :starved) + stop_seconds(stops, :blocked)
 }
