@@ -35,6 +35,23 @@ pub spec fn accounts_for(spans: [Span], stops: [Stop], state: State) -> Bool {
   }
 }
 
+// Each second of the machine's waits of this kind has the origin of a stop of the neighbor's that
+// could be felt then. It's only its own origin if there was no such stop.
+pub spec fn are_linked(
+  line: [History],
+  machine: Int,
+  wait: State,
+  spans: [Span],
+  neighbor: [Span],
+) -> Bool {
+  if not (0 <= machine < line.size) { return false }
+  history = line[machine]
+  delay = if wait == :starved { history.upstream_delay } else { history.downstream_delay }
+  every span in spans {
+    if span.state == wait { span.is_linked(machine, history.stops, neighbor, delay) }
+  }
+}
+
 // What one pass along the line promises of a machine's faults and its waits of one kind.
 spec fn is_followed(line: [History], machine: Int, spans: [Span], wait: State) -> Bool {
   0 <= machine < line.size
@@ -52,23 +69,14 @@ fn follow_shortages(line: [History]) -> List<List<Span>> {
   proved require is_in_order(line)
   claim result.size == line.size
   claim every machine, spans in result { is_followed(line, machine, spans, :starved) }
-  claim every machine in 1..line.size {
-    every span in result[machine] {
-      span.is_linked(
-        machine,
-        line[machine].stops,
-        result[machine - 1],
-        line[machine].upstream_delay,
-      )
-    }
-  }
+  claim every at in 1..line.size { are_linked(line, at, :starved, result[at], result[at - 1]) }
 
   var traced = List.filled(line.size, List<Span>())
   for machine, history in line {
+    // The machines upstream are finished, so this one's neighbor is.
+    invariant every done in 0..machine { is_followed(line, done, traced[done], :starved) }
     invariant every done in 1..machine {
-      every span in traced[done] {
-        span.is_linked(done, line[done].stops, traced[done - 1], line[done].upstream_delay)
-      }
+      are_linked(line, done, :starved, traced[done], traced[done - 1])
     }
 
     upstream: [Span] = if machine > 0 { traced[machine - 1] } else { [] }
@@ -85,24 +93,13 @@ fn follow_backups(line: [History]) -> List<List<Span>> {
   proved require is_in_order(line)
   claim result.size == line.size
   claim every machine, spans in result { is_followed(line, machine, spans, :blocked) }
-  claim every machine in 0..line.size - 1 {
-    every span in result[machine] {
-      span.is_linked(
-        machine,
-        line[machine].stops,
-        result[machine + 1],
-        line[machine].downstream_delay,
-      )
-    }
-  }
+  claim every at in 0..line.size - 1 { are_linked(line, at, :blocked, result[at], result[at + 1]) }
 
   var traced = List.filled(line.size, List<Span>())
   for machine, history in reverse line {
     invariant every done in machine..line.size { is_followed(line, done, traced[done], :blocked) }
     invariant every done in machine..line.size - 1 {
-      every span in traced[done] {
-        span.is_linked(done, line[done].stops, traced[done + 1], line[done].downstream_delay)
-      }
+      are_linked(line, done, :blocked, traced[done], traced[done + 1])
     }
 
     downstream: [Span] = if machine + 1 < line.size { traced[machine + 1] } else { [] }
@@ -138,31 +135,12 @@ pub fn trace_line(line: [History]) -> List<List<Span>> {
 
   claim every machine, spans in result { has_the_faults(spans, machine, line[machine].stops) }
 
-  // A wait is blamed on what stopped the neighbor, just when that neighbor has a stop to be felt.
-  claim every machine in 1..line.size {
-    every span in result[machine] {
-      if span.state == :starved {
-        span.is_linked(
-          machine,
-          line[machine].stops,
-          felt_by(result[machine - 1], :starved),
-          line[machine].upstream_delay,
-        )
-      }
-    }
+  claim every at in 1..line.size {
+    are_linked(line, at, :starved, result[at], felt_by(result[at - 1], :starved))
   }
 
-  claim every machine in 0..line.size - 1 {
-    every span in result[machine] {
-      if span.state == :blocked {
-        span.is_linked(
-          machine,
-          line[machine].stops,
-          felt_by(result[machine + 1], :blocked),
-          line[machine].downstream_delay,
-        )
-      }
-    }
+  claim every at in 0..line.size - 1 {
+    are_linked(line, at, :blocked, result[at], felt_by(result[at + 1], :blocked))
   }
 
   shortages = follow_shortages(line)
@@ -185,43 +163,29 @@ pub fn trace_line(line: [History]) -> List<List<Span>> {
     combining_loses_nothing(line, machine, shortages[machine], backups[machine], spans)
   }
 
-  prove every machine in 1..line.size {
-    every span in shortages[machine] {
-      span.is_linked(
-        machine,
-        line[machine].stops,
-        felt_by(traced[machine - 1], :starved),
-        line[machine].upstream_delay,
-      )
-    }
+  prove every at in 1..line.size {
+    are_linked(line, at, :starved, shortages[at], felt_by(traced[at - 1], :starved))
   } by {
     links_carry_over(
-      shortages[machine],
-      machine,
-      line[machine].stops,
-      shortages[machine - 1],
-      felt_by(traced[machine - 1], :starved),
-      line[machine].upstream_delay,
+      line,
+      at,
+      :starved,
+      shortages[at],
+      shortages[at - 1],
+      felt_by(traced[at - 1], :starved),
     )
   }
 
-  prove every machine in 0..line.size - 1 {
-    every span in backups[machine] {
-      span.is_linked(
-        machine,
-        line[machine].stops,
-        felt_by(traced[machine + 1], :blocked),
-        line[machine].downstream_delay,
-      )
-    }
+  prove every at in 0..line.size - 1 {
+    are_linked(line, at, :blocked, backups[at], felt_by(traced[at + 1], :blocked))
   } by {
     links_carry_over(
-      backups[machine],
-      machine,
-      line[machine].stops,
-      backups[machine + 1],
-      felt_by(traced[machine + 1], :blocked),
-      line[machine].downstream_delay,
+      line,
+      at,
+      :blocked,
+      backups[at],
+      backups[at + 1],
+      felt_by(traced[at + 1], :blocked),
     )
   }
 

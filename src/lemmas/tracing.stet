@@ -33,16 +33,15 @@ proof fn origins_pass_on(
 
 // Being linked depends only on which spans the neighbor has, and not on their order.
 proof fn links_carry_over(
-  spans: [Span],
+  line: [History],
   machine: Int,
-  stops: [Stop],
+  wait: State,
+  spans: [Span],
   a: [Span],
   b: [Span],
-  delay: Int,
 ) {
-  require have_same_spans(a, b)
-  require every span in spans { span.is_linked(machine, stops, a, delay) }
-  claim every span in spans { span.is_linked(machine, stops, b, delay) }
+  require have_same_spans(a, b), are_linked(line, machine, wait, spans, a)
+  claim are_linked(line, machine, wait, spans, b)
 }
 
 proof fn combining_loses_nothing(
