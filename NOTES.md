@@ -10,5 +10,17 @@
 2. Running empty is only blamed on something upstream, and backing up only on something downstream.
 3. No second is blamed on a fault that started after it.
 4. Blame never skips a machine or outlasts a conveyor: a wait is only blamed on a fault that had stopped the next machine along, at most the conveyor's delay earlier.
-5. A wait isn't called unexplained while the neighbor has a stop that could explain it.
+5. A wait is always linked to the neighbor while that neighbor has a stop that could explain it.
 6. The ranking has every fault once, worst first, and with the unexplained stops it adds up to the time that the last machine stood still.
+
+## Other rules
+- A machine counts as running until its first row. The report notes one that has no rows, or is still stopped at the end.
+- Fractions of a second only order the rows. Each second has the state of the machine's last change in it, so a stop that starts and ends within one second is dropped. Of rows with the same time, the later in the file wins.
+- A row that repeats a machine's state continues its stop. A fault with a different reason is a new fault, but one with no reason continues the fault before it. Other states' reasons are ignored.
+- A log can't mix times with and without offsets, and `--end` has to match it and can't be before its last change. Times are printed with the offset of the earliest change, and with dates only if the log crosses midnight.
+- Column names and states may be in any case, but machine names have to match exactly. Cells are trimmed, and other columns and blank rows are ignored. Files are UTF-8, separated by commas, semicolons, tabs or bars.
+- A rate is above 0, with at most three decimal places. A capacity or a delay is a whole number, and may be 0. A delay from a capacity is rounded up to a whole second.
+- A neighbor's stop only gets one turn as the oldest. If the waiting machine restarts and stops again, a newer stop comes first.
+- The unexplained parts of one wait are one episode.
+- Faults that cost the same are ranked earliest first, and those that cost nothing are ranked too.
+- Each figure for items is rounded to a tenth by itself, so a column's total can differ slightly from the sum of its rows.
