@@ -1,5 +1,6 @@
 import random
 import ./conveyor { Origin }
+import ./model
 import ./stops { State }
 
 // Builds a history from a letter for each second: f, s or b for a stop, and a dot for running.
@@ -87,91 +88,13 @@ test "what follows from an unexplained wait is unexplained" {
   expect_blame(1, [("ssss..", "????.."), (".ssss.", ".????.")])
 }
 
-// The model below applies the rules one second at a time.
-
-// A stretch of seconds in which a machine had the same state and the same origin.
-data Run { start: Int, end: Int, origin: Origin, is_blamed: Bool = false }
-
-// Returns what a machine passes on to a neighbor that waits in the way that `wait` says.
-fn model_runs(row: Str, origins: [Origin?], wait: u8) -> List<Run> {
-  var runs = List<Run>()
-  for now, letter in row.bytes {
-    if letter != 'f' and letter != wait { continue }
-    origin = origins[now] else panic("a stopped second has an origin")
-    if now > 0 and origins[now - 1] == origin {
-      runs[runs.size - 1].end += 1
-    } else {
-      runs.push(Run { start: now, end: now + 1, origin })
-    }
-  }
-
-  runs
-}
-
-fn model_waits(row: Str, wait: u8, take runs: List<Run>, delay: Int, edit origins: List<Origin?>) {
-  var cause: Int? = none, owed = 0
-  for now, letter in row.bytes {
-    if letter != wait {
-      owed = 0
-      continue
-    }
-
-    felt =
-      List.filled_by(runs.size, at => at).filter(at => runs[at].start <= now < runs[at].end + delay)
-    if owed <= 0 or not felt.any(at => cause == at) {
-      cause = felt.last()
-      owed = 0
-      if felt.first_where(at => not runs[at].is_blamed) is some(at) {
-        cause = at
-        owed = runs[at].end - runs[at].start
-        runs[at].is_blamed = true
-      }
-    }
-
-    owed -= 1
-    if cause is some(at) { origins[now] = runs[at].origin }
-  }
-}
-
-fn model(rows: [Text], delays: [(Size, Size)]) -> List<List<Origin?>> {
-  // Every stop starts out as its own origin.
-  var origins = List<List<Origin?>>()
-  for machine, row in rows {
-    var own = List<Origin?>(), stops = 0
-    for now, letter in row.bytes {
-      if letter != '.' and (now == 0 or row[now - 1] != letter) { stops += 1 }
-      own.push(if letter == '.' { none } else { Origin { machine, stop: stops - 1 } })
-    }
-
-    origins.push(own)
-  }
-
-  for machine in 1..rows.size {
-    runs = model_runs(rows[machine - 1], origins[machine - 1], 's')
-    model_waits(rows[machine], 's', runs, delays[machine].0, edit origins[machine])
-  }
-
-  for machine in reverse 1..rows.size {
-    runs = model_runs(rows[machine], origins[machine], 'b')
-    model_waits(rows[machine - 1], 'b', runs, delays[machine - 1].1, edit origins[machine - 1])
-  }
-
-  origins
-}
-
 test "tracing agrees with a model that goes second by second" (seed: u64) {
   var rng = random.new(seed), rows = List<Text>(), delays = List<(Size, Size)>()
   for _ in 0..=rng.below(6) {
-    var row = ""
-    while row.size < 80 {
-      letter = rng.below(4)
-      row.add(".fsb"[letter..letter + 1].repeat(1 + rng.below(9)))
-    }
-
-    rows.push(row[..80])
+    rows.push(model.random_row(edit rng, 80))
     delays.push((rng.below(15), rng.below(15)))
   }
 
   line = List.filled_by(rows.size, at => history_of(rows[at], delays[at].0, delays[at].1))
-  expect trace_line(line).map(spans => origin_by_second(spans, 80)) == model(rows, delays)
+  expect trace_line(line).map(spans => origin_by_second(spans, 80)) == model.blame(rows, delays)
 }

@@ -1,0 +1,86 @@
+// A slow model that applies the rules one second at a time. What a machine did is a row with a
+// letter for each second: f, s or b for a stop, and a dot for running.
+
+import random
+import ./conveyor { Origin }
+
+// A stretch of seconds in which a machine had the same state and the same origin.
+data Run { start: Int, end: Int, origin: Origin, is_blamed: Bool = false }
+
+// Returns what a machine passes on to a neighbor that waits in the way that `wait` says.
+fn runs_of(row: Str, origins: [Origin?], wait: u8) -> List<Run> {
+  var runs = List<Run>()
+  for now, letter in row.bytes {
+    if letter != 'f' and letter != wait { continue }
+    origin = origins[now] else panic("a stopped second has an origin")
+    if now > 0 and origins[now - 1] == origin {
+      runs[runs.size - 1].end += 1
+    } else {
+      runs.push(Run { start: now, end: now + 1, origin })
+    }
+  }
+
+  runs
+}
+
+fn blame_waits(row: Str, wait: u8, take runs: List<Run>, delay: Int, edit origins: List<Origin?>) {
+  var cause: Int? = none, owed = 0
+  for now, letter in row.bytes {
+    if letter != wait {
+      owed = 0
+      continue
+    }
+
+    felt =
+      List.filled_by(runs.size, at => at).filter(at => runs[at].start <= now < runs[at].end + delay)
+    if owed <= 0 or not felt.any(at => cause == at) {
+      cause = felt.last()
+      owed = 0
+      if felt.first_where(at => not runs[at].is_blamed) is some(at) {
+        cause = at
+        owed = runs[at].end - runs[at].start
+        runs[at].is_blamed = true
+      }
+    }
+
+    owed -= 1
+    if cause is some(at) { origins[now] = runs[at].origin }
+  }
+}
+
+// Returns the origin of each second. Each machine has an upstream and a downstream delay.
+pub fn blame(rows: [Text], delays: [(Size, Size)]) -> List<List<Origin?>> {
+  // Every stop starts out as its own origin.
+  var origins = List<List<Origin?>>()
+  for machine, row in rows {
+    var own = List<Origin?>(), stops = 0
+    for now, letter in row.bytes {
+      if letter != '.' and (now == 0 or row[now - 1] != letter) { stops += 1 }
+      own.push(if letter == '.' { none } else { Origin { machine, stop: stops - 1 } })
+    }
+
+    origins.push(own)
+  }
+
+  for machine in 1..rows.size {
+    runs = runs_of(rows[machine - 1], origins[machine - 1], 's')
+    blame_waits(rows[machine], 's', runs, delays[machine].0, edit origins[machine])
+  }
+
+  for machine in reverse 1..rows.size {
+    runs = runs_of(rows[machine], origins[machine], 'b')
+    blame_waits(rows[machine - 1], 'b', runs, delays[machine - 1].1, edit origins[machine - 1])
+  }
+
+  origins
+}
+
+pub fn random_row(edit rng: random.Rng, length: Size) -> Text {
+  var row = ""
+  while row.size < length {
+    letter = rng.below(4)
+    row.add(".fsb"[letter..letter + 1].repeat(1 + rng.below(9)))
+  }
+
+  row[..length]
+}

@@ -1,0 +1,183 @@
+// Compares whole reports, from the two files to the text, with what the model says they should be.
+
+import random
+import ./conveyor { Origin }
+import ./model
+
+const shift_seconds = 80
+
+// The rate is in tenths of an item per minute. The rest is about the conveyor after the machine.
+data Station { row: Text, rate: Int, capacity: Int, measured_delay: Size? }
+
+fn random_line(edit rng: random.Rng) -> List<Station> {
+  List.filled_by(1 + rng.below(5), _ => Station {
+    row: model.random_row(edit rng, shift_seconds),
+    rate: 200 + rng.below(2000),
+    capacity: rng.below(12),
+    measured_delay: if rng.below(4) == 0 { rng.below(15) } else { none },
+  })
+}
+
+table state_name(letter: u8) -> Str {
+  'f'  => "fault"
+  's'  => "starved"
+  'b'  => "blocked"
+  else => "running"
+}
+
+fn time_at(now: Int) -> Text { "08:{(now / 60).zero_pad(2)}:{(now % 60).zero_pad(2)}" }
+
+fn line_file(line: [Station]) -> Text {
+  var text = "machine,rate,capacity,delay\n"
+  for machine, station in line {
+    measured = station.measured_delay.map(seconds => "{seconds}") else ""
+    text.add("m{machine},{station.rate / 10}.{station.rate % 10},{station.capacity},{measured}\n")
+  }
+
+  text
+}
+
+// The rows are shuffled, and some only repeat a state. The last ones restart every machine.
+fn changes_file(line: [Station], edit rng: random.Rng) -> Text {
+  var rows = List<Text>()
+  for machine, station in line {
+    letters = "{station.row}."
+    for now, letter in letters.bytes {
+      if now == 0 or now == shift_seconds or letter != letters[now - 1] or rng.below(9) == 0 {
+        rows.push("2027-01-06 {time_at(now)},m{machine},{state_name(letter)}\n")
+      }
+    }
+  }
+
+  rng.shuffle(edit rows)
+  "time,machine,state\n{rows.join("")}"
+}
+
+// Counts the seconds until the waiting machine has handled all that the conveyor holds.
+fn model_delay(before: Station, waiting: Station) -> Size {
+  if before.measured_delay is some(seconds) { return seconds }
+  var seconds = 0
+  while seconds * waiting.rate < before.capacity * 600 { seconds += 1 }
+  seconds
+}
+
+// A stretch of seconds in which a machine had the same state and the same origin.
+data Stretch { machine: Int, letter: u8, start: Int, end: Int, origin: Origin }
+
+fn model_stretches(line: [Station]) -> List<Stretch> {
+  delays: List<(Size, Size)> = List.filled_by(line.size, at => {
+    (model_delay(line[max(at - 1, 0)], line[at]), model_delay(line[at], line[at]))
+  })
+
+  var stretches = List<Stretch>()
+  for machine, origins in model.blame(line.map(station => station.row), delays) {
+    for now, blamed in origins {
+      origin = blamed else continue
+      if now > 0 and origins[now - 1] == origin {
+        stretches[stretches.size - 1].end += 1
+      } else {
+        letter = line[machine].row[now]
+        stretches.push(Stretch { machine, letter, start: now, end: now + 1, origin })
+      }
+    }
+  }
+
+  stretches.sorted_by(it => (it.start, (it.machine - it.origin.machine).abs(), it.machine))
+}
+
+fn model_length(seconds: Int) -> Text {
+  if seconds < 60 { "{seconds}s" } else { "1m{(seconds - 60).zero_pad(2)}s" }
+}
+
+fn model_items(line: [Station], seconds: Int) -> Text {
+  tenths = (seconds * line[line.size - 1].rate + 30) / 60
+  "{tenths / 10}.{tenths % 10}"
+}
+
+fn model_loss(line: [Station], seconds: Int) -> Text {
+  "{model_items(line, seconds)} {model_length(seconds)}"
+}
+
+fn seconds_where(stretches: [Stretch], machine: Int, counts: fn(Stretch) -> Bool) -> Int {
+  stretches.filter(it => it.machine == machine and counts(it)).sum(it => it.end - it.start)
+}
+
+fn model_effect(stretch: Stretch) -> Text {
+  Stretch { machine, letter, start, end, origin } = stretch
+  why = match letter {
+    's' if machine == origin.machine => ", no cause found upstream"
+    'b' if machine == origin.machine => ", no cause found downstream"
+    's' => " by m{machine - 1}"
+    'b' => " by m{machine + 1}"
+    else => ""
+  }
+
+  "{time_at(start)} to {time_at(end)} {model_length(end - start)} m{machine} {state_name(letter)}{why}"
+}
+
+// The report's lines, without the blank ones or the spaces that line up the columns.
+fn model_report(line: [Station]) -> List<Text> {
+  last = line.size - 1
+  stretches = model_stretches(line)
+  var lines: List<Text> = [
+    "Line: {List.filled_by(line.size, at => "m{at}").join(" > ")}",
+    "Log: 2027-01-06 08:00:00 to 2027-01-06 {time_at(shift_seconds)}",
+  ]
+
+  if stretches.is_empty() { return lines + ["No machine stopped."] }
+
+  // Each episode's first stretch, and what the episode cost.
+  var firsts = List<(Stretch, Int)>()
+  for first in stretches {
+    if firsts.any(earlier => earlier.0.origin == first.origin) { continue }
+    lost = seconds_where(stretches, last, it => it.origin == first.origin)
+    firsts.push((first, lost))
+    title = match first.letter {
+      's' => "unexplained, m{first.machine} ran empty"
+      'b' => "unexplained, m{first.machine} backed up"
+      else => "m{first.machine} fault"
+    }
+
+    lines.push("Episode {firsts.size}: {title}, {model_items(line, lost)} items lost")
+    lines.append(stretches.filter(it => it.origin == first.origin).map(it => model_effect(it)))
+  }
+
+  lines.push("Original faults, by output lost at m{last}")
+  lines.push("rank items lost time lost lasted episode started machine reason")
+  var faults = List<Origin>()
+  for cost in reverse 0..=shift_seconds {
+    for at, (first, lost) in firsts {
+      if first.letter != 'f' or lost != cost { continue }
+      faults.push(first.origin)
+      fault = "{model_length(first.end - first.start)} {at + 1} {time_at(first.start)}"
+      lines.push("{faults.size} {model_loss(line, lost)} {fault} m{first.machine}")
+    }
+  }
+
+  unexplained_loss = seconds_where(stretches, last, it => not faults.has(it.origin))
+  lines.push("unexplained {model_loss(line, unexplained_loss)}")
+  lines.push("total {model_loss(line, shift_seconds - line[last].row.count("."))}")
+  lines.push("Stopped time, by machine")
+  lines.push("machine own faults other faults unexplained total")
+  for machine, station in line {
+    columns = [
+      station.row.count("f"),
+      seconds_where(stretches, machine, it => it.letter != 'f' and faults.has(it.origin)),
+      seconds_where(stretches, machine, it => not faults.has(it.origin)),
+      shift_seconds - station.row.count("."),
+    ]
+
+    lines.push("m{machine} {columns.map(seconds => model_length(seconds)).join(" ")}")
+  }
+
+  lines
+}
+
+test "the report on two files is the model's, whatever the rates and conveyors" (seed: u64) {
+  var rng = random.new(seed)
+  line = random_line(edit rng)
+  parsed = layout.parse(line_file(line))
+  text = write(parsed, changes.parse(changes_file(line, edit rng), parsed))
+  printed = text.lines().filter(row => not row.is_blank()).map(row => row.words().list().join(" "))
+  expect printed == model_report(line)
+}
