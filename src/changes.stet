@@ -13,6 +13,12 @@ pub data MachineLog { stops: List<Stop>, has_rows: Bool, is_still_stopped: Bool 
 // `machines` is in the order of the line.
 pub data ChangeLog { start: Time, end: Time, machines: List<MachineLog> }
 
+// The log has stops for each of the line's machines, in order of time.
+pub spec fn ChangeLog.is_of(self, layout: Layout) -> Bool {
+  @machines.size == layout.machines.size
+    and every machine in @machines { stops_in_order(machine.stops) }
+}
+
 fn read_change(row: Row) -> Change {
   written = row.cell("time")
   time = Time.read(written) else fail row.mistake("\"{written}\" isn't {clock.expected_form}")
@@ -37,7 +43,7 @@ spec fn changes_in_order(changes: [Change]) -> Bool {
 // Returns each machine's changes in order of time. Those at the same time keep the file's order.
 fn read_changes(text: Str, layout: Layout) -> List<List<Change>> {
   claim if succeeds {
-    every changes in result { changes_in_order(changes) }
+    result.size == layout.machines.size and every changes in result { changes_in_order(changes) }
   }
 
   var positions = Map<Text, Size>()
@@ -108,9 +114,7 @@ fn check_end(end: Time, last_change: Time) {
 // Reads a CSV file with a row for each change, in any order. The log lasts until `given_end`, or
 // else until its last change.
 pub fn parse(text: Str, layout: Layout, given_end: Time? = none) -> ChangeLog {
-  claim if succeeds {
-    every machine in result.machines { stops_in_order(machine.stops) }
-  }
+  claim if succeeds { result.is_of(layout) }
 
   by_machine = read_changes(text, layout)
   firsts = by_machine.filter_map(changes => changes.first()?.time)

@@ -1,6 +1,6 @@
 // Gathers the spans that share an origin into episodes, and ranks the faults among them.
 
-part lemmas/episodes
+part rules, lemmas/episodes
 
 import ./changes { ChangeLog }
 import ./conveyor { Origin, Span }
@@ -175,47 +175,7 @@ spec fn Episode.is_made_from(self, line: [History], effects: [Effect]) -> Bool {
 // Returns the episodes in the order that they began.
 fn gather(line: [History]) -> List<Episode> {
   proved require is_in_order(line)
-
-  // Each stopped second is in one episode, and no other second is in any.
-  claim every machine, history in line {
-    every state: State, second: Second {
-      times_blamed(result, machine, state, second)
-        == history.stops.count(stop => stop.covers(state, second))
-    }
-  }
-
-  // An episode's cause started no later than its effects, and lies in the right direction from
-  // each.
-  claim every episode in result {
-    episode.cause == line[episode.origin.machine].stops[episode.origin.stop]
-      and every effect in episode.effects {
-        effect.span.origin == episode.origin
-          and has_possible_origin(line, effect.machine, effect.span)
-      }
-  }
-
-  // Each fault has one episode.
-  claim every later, episode in result {
-    every earlier in 0..later { result[earlier].origin != episode.origin }
-  }
-
-  claim every machine, history in line {
-    every index, stop in history.stops {
-      if stop.state == :fault {
-        any episode in result { episode.origin == Origin { machine, stop: index } }
-      }
-    }
-  }
-
-  // The losses are the last machine's stopped time, and add up to all of it.
-  claim every episode in result {
-    episode.seconds_lost == seconds_at(episode.effects, line.size - 1)
-  }
-
-  claim if line.size > 0 {
-    result.sum(episode => episode.seconds_lost)
-      == line[line.size - 1].stops.sum(stop => stop.end - stop.start)
-  }
+  claim follow_the_rules(result, line)
 
   traced = tracing.trace_line(line)
   effects = effects_in_order(traced)
@@ -247,13 +207,17 @@ fn gather(line: [History]) -> List<Episode> {
 }
 
 pub fn find(layout: Layout, log: ChangeLog) -> List<Episode> {
-  proved require every machine in log.machines { stops_in_order(machine.stops) }
+  proved require log.is_of(layout)
+  claim follow_the_rules(result, line_as_given(layout, log))
 
-  gather(List.filled_by(layout.machines.size, at => History {
+  line = List.filled_by(layout.machines.size, at => History {
     stops: log.machines[at].stops,
     upstream_delay: layout.machines[at].upstream_delay,
     downstream_delay: layout.machines[at].downstream_delay,
-  }))
+  })
+
+  prove line == line_as_given(layout, log)
+  gather(line)
 }
 
 // Returns the positions of the episodes that are faults, costliest first, and earliest in a tie.

@@ -6,7 +6,6 @@ import ./changes { ChangeLog }
 import ./clock { Style, duration }
 import ./episodes { Effect, Episode }
 import ./layout { Layout, Machine }
-import ./stops { stops_in_order }
 
 type Report { machines: [Machine], log: read ChangeLog, episodes: [Episode], style: Style }
 
@@ -145,7 +144,7 @@ fn Report.add_downtimes(self, edit out: Text) {
 }
 
 pub fn write(layout: Layout, log: ChangeLog) -> Text {
-  proved require every machine in log.machines { stops_in_order(machine.stops) }
+  proved require log.is_of(layout)
 
   found = episodes.find(layout, log)
   style = Style.new(log.start.second(), log.end.second(), log.start.offset)

@@ -1,0 +1,71 @@
+// The rules in NOTES.md, stated of the episodes that a report is written from.
+
+part of episodes
+
+// Each machine's stops as the log has them, with its delays as the line's file has them.
+pub spec fn line_as_given(layout: Layout, log: ChangeLog) -> [History] {
+  range_list(0, min(layout.machines.size, log.machines.size)).map(at => History {
+    stops: log.machines[at].stops,
+    upstream_delay: layout.machines[at].upstream_delay,
+    downstream_delay: layout.machines[at].downstream_delay,
+  })
+}
+
+pub spec fn follow_the_rules(episodes: [Episode], line: [History]) -> Bool {
+  count_each_second_once(episodes, line)
+    and have_possible_causes(episodes, line)
+    and have_each_fault_once(episodes, line)
+    and add_up(episodes, line)
+}
+
+// Rule 1. Each stopped second is in one episode, and no other second is in any.
+spec fn count_each_second_once(episodes: [Episode], line: [History]) -> Bool {
+  every machine, history in line {
+    every state: State, second: Second {
+      times_blamed(episodes, machine, state, second)
+        == history.stops.count(stop => stop.covers(state, second))
+    }
+  }
+}
+
+// Rules 2 and 3. An episode's cause started no later than its effects, and lies in the right
+// direction from each.
+spec fn have_possible_causes(episodes: [Episode], line: [History]) -> Bool {
+  every episode in episodes {
+    episode.origin.machine < line.size
+      and episode.origin.stop < line[episode.origin.machine].stops.size
+      and episode.cause == line[episode.origin.machine].stops[episode.origin.stop]
+      and every effect in episode.effects {
+        effect.machine < line.size
+          and effect.span.origin == episode.origin
+          and has_possible_origin(line, effect.machine, effect.span)
+      }
+  }
+}
+
+// Rule 6. Each fault has one episode.
+spec fn have_each_fault_once(episodes: [Episode], line: [History]) -> Bool {
+  (every later, episode in episodes {
+    every earlier in 0..later { episodes[earlier].origin != episode.origin }
+  })
+    and every machine, history in line {
+      every index, stop in history.stops {
+        if stop.state == :fault {
+          any episode in episodes {
+            episode.origin.machine == machine and episode.origin.stop == index
+          }
+        }
+      }
+    }
+}
+
+// Rule 6. The losses are the last machine's stopped time, and add up to all of it.
+spec fn add_up(episodes: [Episode], line: [History]) -> Bool {
+  (every episode in episodes {
+    episode.seconds_lost == seconds_at(episode.effects, line.size - 1)
+  })
+    and if line.size > 0 {
+      episodes.sum(episode => episode.seconds_lost)
+        == line[line.size - 1].stops.sum(stop => stop.end - stop.start)
+    }
+}
