@@ -169,7 +169,10 @@ spec fn Episode.is_made_from(self, line: [History], effects: [Effect]) -> Bool {
     and @origin.stop < line[@origin.machine].stops.size
     and @cause == line[@origin.machine].stops[@origin.stop]
     and @seconds_lost == seconds_at(@effects, line.size - 1)
-    and every effect in @effects { effects.has(effect) and effect.span.origin == @origin }
+    and (every effect in @effects { effects.has(effect) and effect.span.origin == @origin })
+    and every effect in effects {
+      if effect.span.origin == @origin { @effects.has(effect) }
+    }
 }
 
 // Returns the episodes in the order that they began.
@@ -181,6 +184,11 @@ fn gather(line: [History]) -> List<Episode> {
   effects = effects_in_order(traced)
 
   found = group_by_origin(line, effects)
+  prove every effect in effects { effect.is_linked(effects, line) } by {
+    effect_is_linked(line, traced, effects, effect)
+  }
+
+  proof links_stay_in_episodes(line, effects, found)
   prove every machine, history in line {
     every index, stop in history.stops {
       if stop.state == :fault {

@@ -14,6 +14,7 @@ pub spec fn line_as_given(layout: Layout, log: ChangeLog) -> [History] {
 pub spec fn follow_the_rules(episodes: [Episode], line: [History]) -> Bool {
   count_each_second_once(episodes, line)
     and have_possible_causes(episodes, line)
+    and are_linked_through_neighbors(episodes, line)
     and have_each_fault_once(episodes, line)
     and add_up(episodes, line)
 }
@@ -40,6 +41,63 @@ spec fn have_possible_causes(episodes: [Episode], line: [History]) -> Bool {
           and effect.span.origin == episode.origin
           and has_possible_origin(line, effect.machine, effect.span)
       }
+  }
+}
+
+// Rules 4 and 5.
+spec fn are_linked_through_neighbors(episodes: [Episode], line: [History]) -> Bool {
+  every episode in episodes {
+    every effect in episode.effects { effect.is_linked(episode.effects, line) }
+  }
+}
+
+// An effect on the origin's own machine is a part of the stop that's its origin.
+spec fn Effect.is_linked(self, others: [Effect], line: [History]) -> Bool {
+  if @machine >= line.size { return false }
+  if @machine == @span.origin.machine {
+    @span.is_own(@machine, line[@machine].stops)
+      and (@span.state == :fault
+        or every second in @span.start..@span.end { @has_no_cause(line, second) })
+  } else {
+    every second in @span.start..@span.end { @follows_one_of(others, line, second) }
+  }
+}
+
+// The machine that a wait is for. It may be beyond the end of the line.
+spec fn Effect.neighbor(self) -> Int {
+  if @span.state == :starved { @machine - 1 } else { @machine + 1 }
+}
+
+// Whether this wait could, at this second, be feeling such a stop of its neighbor's.
+spec fn Effect.could_feel(
+  self,
+  line: [History],
+  second: Int,
+  state: State,
+  start: Int,
+  end: Int,
+) -> Bool {
+  if @machine >= line.size { return false }
+  history = line[@machine]
+  delay = if @span.state == :starved { history.upstream_delay } else { history.downstream_delay }
+  (state == :fault or state == @span.state) and start <= second < end + delay
+}
+
+// Rule 4. The same origin had stopped the next machine along, at most the conveyor's delay earlier.
+spec fn Effect.follows_one_of(self, others: [Effect], line: [History], second: Int) -> Bool {
+  any other in others {
+    other.machine == @neighbor()
+      and other.span.origin == @span.origin
+      and @could_feel(line, second, other.span.state, other.span.start, other.span.end)
+  }
+}
+
+// Rule 5. The log has no stop of the neighbor's that could explain this second.
+spec fn Effect.has_no_cause(self, line: [History], second: Int) -> Bool {
+  if 0 <= @neighbor() < line.size {
+    every stop in line[@neighbor()].stops {
+      not @could_feel(line, second, stop.state, stop.start, stop.end)
+    }
   }
 }
 

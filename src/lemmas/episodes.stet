@@ -14,3 +14,104 @@ proof fn states_add_up(spans: [Span], stops: [Stop]) {
       + conveyor.span_seconds(spans, :starved)
       + conveyor.span_seconds(spans, :blocked)
 }
+
+proof fn span_covers(spans: [Span], stops: [Stop], stop: Stop, second: Second) {
+  require tracing.accounts_for(spans, stops, stop.state), stops.has(stop)
+  require stop.start <= second < stop.end
+  claim any span in spans { span.covers(stop.state, second) }
+
+  count_range(stops, each => each.covers(stop.state, second))
+  count_range(spans, span => span.covers(stop.state, second))
+}
+
+// If none of a machine's spans can be felt, then none of its stops can.
+proof fn stop_is_felt_as_span(
+  spans: [Span],
+  stops: [Stop],
+  stop: Stop,
+  wait: State,
+  delay: Int,
+  second: Int,
+) {
+  require tracing.accounts_for(spans, stops, stop.state), stops.has(stop), delay >= 0
+  require stop.state == :fault or stop.state == wait
+  require conveyor.is_quiet(tracing.felt_by(spans, wait), delay, second)
+  claim not (stop.start <= second < stop.end + delay)
+
+  if stop.start <= second { span_covers(spans, stops, stop, min(second, stop.end - 1)) }
+}
+
+proof fn effect_is_linked(
+  line: [History],
+  traced: [List<Span>],
+  effects: [Effect],
+  effect: Effect,
+) {
+  require traced.size == line.size, effect.machine < line.size
+  require traced[effect.machine].has(effect.span)
+  require every machine, spans in traced {
+    (every state: State { tracing.accounts_for(spans, line[machine].stops, state) })
+      and every span in spans {
+        has_possible_origin(line, machine, span) and effects.has(Effect { machine, span })
+      }
+  }
+
+  require every at in 1..line.size {
+    tracing.are_linked(line, at, :starved, traced[at], tracing.felt_by(traced[at - 1], :starved))
+  }
+
+  require every at in 0..line.size - 1 {
+    tracing.are_linked(line, at, :blocked, traced[at], tracing.felt_by(traced[at + 1], :blocked))
+  }
+
+  claim effect.is_linked(effects, line)
+
+  Effect { machine, span } = effect
+  neighbor = effect.neighbor()
+  prove has_possible_origin(line, machine, span)
+  if span.state != :fault and 0 <= neighbor < line.size {
+    history = line[machine]
+    delay = if span.state == :starved { history.upstream_delay } else { history.downstream_delay }
+    felt = tracing.felt_by(traced[neighbor], span.state)
+    prove tracing.are_linked(line, machine, span.state, traced[machine], felt)
+    prove span.is_linked(machine, history.stops, felt, delay)
+    prove every other in felt {
+      has_possible_origin(line, neighbor, other)
+        and other.origin.machine != machine
+        and effects.has(Effect { machine: neighbor, span: other })
+    }
+
+    if span.origin.machine == machine {
+      prove every second in span.start..span.end { effect.has_no_cause(line, second) } by {
+        prove conveyor.is_quiet(felt, delay, second)
+        prove every stop in line[neighbor].stops {
+          if stop.state == :fault or stop.state == span.state {
+            not (stop.start <= second < stop.end + delay)
+          }
+        } by {
+          stop_is_felt_as_span(
+            traced[neighbor],
+            line[neighbor].stops,
+            stop,
+            span.state,
+            delay,
+            second,
+          )
+        }
+      }
+    } else {
+      prove every second in span.start..span.end {
+        effect.follows_one_of(effects, line, second)
+      } by {
+        prove conveyor.passes_on(felt, delay, second, span.origin)
+      }
+    }
+  }
+}
+
+// An effect only follows one with the same origin, and that's in the same episode.
+proof fn links_stay_in_episodes(line: [History], effects: [Effect], episodes: [Episode]) {
+  require every effect in effects { effect.is_linked(effects, line) }
+  require every episode in episodes { episode.is_made_from(line, effects) }
+  claim are_linked_through_neighbors(episodes, line)
+}
