@@ -15,6 +15,7 @@ pub spec fn follow_the_rules(episodes: [Episode], line: [History]) -> Bool {
   count_each_second_once(episodes, line)
     and have_possible_causes(episodes, line)
     and are_linked_through_neighbors(episodes, line)
+    and are_over_in_time(episodes, line)
     and have_each_fault_once(episodes, line)
     and add_up(episodes, line)
 }
@@ -98,6 +99,26 @@ spec fn Effect.has_no_cause(self, line: [History], second: Int) -> Bool {
     every stop in line[@neighbor()].stops {
       not @could_feel(line, second, stop.state, stop.start, stop.end)
     }
+  }
+}
+
+// The harm that rule 4 prevents. Once a fault has been mended, and the conveyors between it and a
+// machine have had their time, nothing there is held against it.
+spec fn are_over_in_time(episodes: [Episode], line: [History]) -> Bool {
+  every episode in episodes {
+    every effect in episode.effects {
+      effect.span.end
+        <= episode.cause.end + delays_between(line, episode.origin.machine, effect.machine)
+    }
+  }
+}
+
+spec fn delays_between(line: [History], from: Int, to: Int) -> Int {
+  if not (0 <= from < line.size and 0 <= to < line.size) { return 0 }
+  if from < to {
+    line[from + 1..to + 1].sum(history => history.upstream_delay)
+  } else {
+    line[to..from].sum(history => history.downstream_delay)
   }
 }
 

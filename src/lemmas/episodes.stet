@@ -115,3 +115,41 @@ proof fn links_stay_in_episodes(line: [History], effects: [Effect], episodes: [E
   require every episode in episodes { episode.is_made_from(line, effects) }
   claim are_linked_through_neighbors(episodes, line)
 }
+
+// An effect's last second follows an effect that's one machine nearer to the origin.
+proof fn effect_is_over_in_time(line: [History], episode: Episode, effect: Effect) {
+  require have_possible_causes([episode], line), episode.effects.has(effect)
+  require every each in episode.effects { each.is_linked(episode.effects, line) }
+  claim effect.span.end
+    <= episode.cause.end + delays_between(line, episode.origin.machine, effect.machine)
+  decreases (effect.machine - episode.origin.machine).abs()
+
+  prove has_possible_origin(line, effect.machine, effect.span)
+    and effect.span.origin == episode.origin
+  prove effect.is_linked(episode.effects, line)
+
+  if effect.machine != episode.origin.machine {
+    last = effect.span.end - 1
+    prove effect.follows_one_of(episode.effects, line, last)
+    if episode.effects.first_where(
+      other => other.machine == effect.neighbor()
+        and effect.could_feel(line, last, other.span.state, other.span.start, other.span.end)
+    ) is some(nearer) {
+      effect_is_over_in_time(line, episode, nearer)
+    }
+  }
+}
+
+proof fn episodes_are_over_in_time(line: [History], episodes: [Episode]) {
+  require have_possible_causes(episodes, line), are_linked_through_neighbors(episodes, line)
+  claim are_over_in_time(episodes, line)
+
+  prove every episode in episodes {
+    every effect in episode.effects {
+      effect.span.end
+        <= episode.cause.end + delays_between(line, episode.origin.machine, effect.machine)
+    }
+  } by {
+    effect_is_over_in_time(line, episode, effect)
+  }
+}
