@@ -46,6 +46,7 @@ spec fn seconds_at(effects: [Effect], machine: Int) -> Int {
 
 // Lists every span by its start. Among those that start together, causes come before effects.
 fn effects_in_order(traced: [List<Span>]) -> List<Effect> {
+  claim start_in_order(result)
   claim every effect in result {
     effect.machine < traced.size and traced[effect.machine].has(effect.span)
   }
@@ -97,6 +98,12 @@ fn effects_in_order(traced: [List<Span>]) -> List<Effect> {
 }
 
 fn group_by_origin(line: [History], effects: [Effect]) -> List<Episode> {
+  proved require start_in_order(effects)
+  claim every episode in result { episode.effects.size > 0 and start_in_order(episode.effects) }
+  claim every later, episode in result {
+    every earlier in 0..later { result[earlier].start() <= episode.start() }
+  }
+
   claim every machine: Size, state: State, second: Second {
     times_blamed(result, machine, state, second) == times_listed(effects, machine, state, second)
   }
@@ -113,11 +120,14 @@ fn group_by_origin(line: [History], effects: [Effect]) -> List<Episode> {
 
   groups = effects.group_by(effect => effect.span.origin)
   entries = groups.entry_list()
+  prove every entry in entries { entry.value.size > 0 and start_in_order(entry.value) }
   var found = List<Episode>()
   for at, group in entries {
     invariant found.size == at
     invariant every done, episode in found {
-      episode.origin == entries[done].key and episode.is_made_from(line, effects)
+      episode.origin == entries[done].key
+        and episode.effects == entries[done].value
+        and episode.is_made_from(line, effects)
     }
 
     invariant found.sum(episode => episode.seconds_lost)
@@ -161,6 +171,8 @@ fn group_by_origin(line: [History], effects: [Effect]) -> List<Episode> {
     )
   }
 
+  // The groups come in this order already, but `group_by` doesn't claim that, and `rank` needs it.
+  found.sort_by(episode => episode.effects[0].span.start)
   found
 }
 
@@ -175,7 +187,6 @@ spec fn Episode.is_made_from(self, line: [History], effects: [Effect]) -> Bool {
     }
 }
 
-// Returns the episodes in the order that they began.
 fn gather(line: [History]) -> List<Episode> {
   proved require is_in_order(line)
   claim follow_the_rules(result, line)
@@ -193,7 +204,9 @@ fn gather(line: [History]) -> List<Episode> {
   prove every machine, history in line {
     every index, stop in history.stops {
       if stop.state == :fault {
-        any effect in effects { effect.span.origin == Origin { machine, stop: index } }
+        any effect in effects {
+          effect.span.origin == Origin { machine, stop: index } and effect.span.start == stop.start
+        }
       }
     }
   } by {
@@ -231,12 +244,15 @@ pub fn find(layout: Layout, log: ChangeLog) -> List<Episode> {
 
 // Returns the positions of the episodes that are faults, costliest first, and earliest in a tie.
 pub fn rank(episodes: [Episode]) -> List<Int> {
+  proved require are_in_order(episodes)
   claim every at in result { 0 <= at < episodes.size }
   claim every at, episode in episodes { result.has(at) == (episode.cause.state == :fault) }
   claim every place, later in result {
     every earlier in result[..place] {
       episodes[earlier].seconds_lost > episodes[later].seconds_lost
-        or (episodes[earlier].seconds_lost == episodes[later].seconds_lost and earlier < later)
+        or (episodes[earlier].seconds_lost == episodes[later].seconds_lost
+          and episodes[earlier].cause.start <= episodes[later].cause.start
+          and earlier < later)
     }
   }
 

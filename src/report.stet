@@ -8,6 +8,7 @@ import ./episodes { Effect, Episode }
 import ./layout { Layout, Machine }
 
 type Report { machines: [Machine], log: read ChangeLog, episodes: [Episode], style: Style }
+  claim episodes.are_in_order(@episodes)
 
 // A machine's stopped seconds, by what they're blamed on.
 type Downtime { own_faults: Size = 0, other_faults: Size = 0, unexplained: Size = 0 }

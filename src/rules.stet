@@ -16,6 +16,7 @@ pub spec fn follow_the_rules(episodes: [Episode], line: [History]) -> Bool {
     and have_possible_causes(episodes, line)
     and are_linked_through_neighbors(episodes, line)
     and are_over_in_time(episodes, line)
+    and are_in_order(episodes)
     and have_each_fault_once(episodes, line)
     and add_up(episodes, line)
 }
@@ -119,6 +120,29 @@ spec fn delays_between(line: [History], from: Int, to: Int) -> Int {
     line[from + 1..to + 1].sum(history => history.upstream_delay)
   } else {
     line[to..from].sum(history => history.downstream_delay)
+  }
+}
+
+// The episodes are in the order that they began, and so are the effects of each. A fault's episode
+// begins when the fault does.
+pub spec fn are_in_order(episodes: [Episode]) -> Bool {
+  (every episode in episodes {
+    episode.effects.size > 0
+      and start_in_order(episode.effects)
+      and if episode.cause.state == :fault { episode.start() == episode.cause.start }
+  })
+    and every later, episode in episodes {
+      every earlier in 0..later { episodes[earlier].start() <= episode.start() }
+    }
+}
+
+spec fn Episode.start(self) -> Int {
+  if @effects.size > 0 { @effects[0].span.start } else { 0 }
+}
+
+spec fn start_in_order(effects: [Effect]) -> Bool {
+  every later, effect in effects {
+    every earlier in 0..later { effects[earlier].span.start <= effect.span.start }
   }
 }
 
