@@ -14,14 +14,40 @@ pub data Machine {
   downstream_delay: Size = 0,  // and of the one after
 }
 
-pub data Layout { machines: List<Machine> } where machines.size > 0
+// Each conveyor comes after the machine with the same position.
+pub type Layout { pub readonly machines: List<Machine>, conveyors: List<Conveyor> }
+  where machines.size > 0
+  claim are_connected(@machines, @conveyors)
 
 // The conveyor after a machine. A delay that was measured replaces the one from its capacity.
 type Conveyor = holds(Size) | delays(Size)
 
-// A conveyor's delay is the time that the waiting machine takes to empty or fill it, rounded up.
-// Returns none if that's too long to count.
+// A conveyor's delay is the fewest whole seconds in which the waiting machine can empty or fill it.
+// A rate's units are thousandths of an item in 60 seconds.
+spec fn Conveyor.has_delay(self, waiting_rate: Rate, seconds: Int) -> Bool {
+  match self {
+    :delays(measured) => seconds == measured
+    :holds(items) =>
+      (seconds - 1) * waiting_rate.units < items * 1000 * 60 <= seconds * waiting_rate.units
+  }
+}
+
+// Each machine has the delays of the conveyors on either side of it, at its own rate.
+spec fn are_connected(machines: [Machine], conveyors: [Conveyor]) -> Bool {
+  conveyors.size == max(machines.size - 1, 0) and every at, conveyor in conveyors {
+    conveyor.has_delay(machines[at].rate, machines[at].downstream_delay)
+      and conveyor.has_delay(machines[at + 1].rate, machines[at + 1].upstream_delay)
+  }
+}
+
+// Returns none if the delay is too long to count.
 fn Conveyor.delay(self, waiting_rate: Rate) -> Size? {
+  claim if result is some(seconds) {
+    @has_delay(waiting_rate, seconds)
+  } else {
+    every seconds: Size { not @has_delay(waiting_rate, seconds) }
+  }
+
   match self {
     :delays(seconds) => seconds
     :holds(items) => Size.of(try items.mul_div(60_000, waiting_rate.units, :up))
@@ -48,9 +74,7 @@ fn read_conveyor(row: Row) -> Conveyor? {
   if read_count(row, "delay") is some(seconds) { :delays(seconds) } else { :holds(try capacity) }
 }
 
-fn connect(edit before: Machine, conveyor: Conveyor?, edit after: Machine) {
-  between = conveyor
-    else fail Mistake { message: "the conveyor after {before.name} has no capacity" }
+fn connect(edit before: Machine, between: Conveyor, edit after: Machine) {
   too_large = Mistake { message: "the capacity of the conveyor after {before.name} is too large" }
   before.downstream_delay = between.delay(before.rate) else fail too_large
   after.upstream_delay = between.delay(after.rate) else fail too_large
@@ -59,19 +83,28 @@ fn connect(edit before: Machine, conveyor: Conveyor?, edit after: Machine) {
 // Reads a CSV file with a row for each machine and the conveyor after it. The last machine's leads
 // to no neighbor, so it isn't needed.
 pub fn parse(text: Str) -> Layout {
-  var machines = List<Machine>(), names = Set<Text>(), last_conveyor: Conveyor? = none
+  var machines = List<Machine>(), conveyors = List<Conveyor>()
+  var names = Set<Text>(), last_conveyor: Conveyor? = none
   sheet.each_row(text, ["machine", "rate", "capacity"], row => {
+    invariant are_connected(machines, conveyors)
+
     name = row.cell("machine")
     if name.is_empty() { fail row.mistake("the machine has no name") }
     if names.has(name) { fail row.mistake("{name} is in the line twice") }
     names.add(name)
 
     var machine = Machine { name, rate: read_rate(row) }
-    if edit machines.last() is some(before) { connect(edit before, last_conveyor, edit machine) }
+    if edit machines.last() is some(before) {
+      between = last_conveyor
+        else fail Mistake { message: "the conveyor after {before.name} has no capacity" }
+      connect(edit before, between, edit machine)
+      conveyors.push(between)
+    }
+
     machines.push(machine)
     last_conveyor = read_conveyor(row)
   })
 
   if machines.is_empty() { fail Mistake { message: "the line has no machines" } }
-  Layout { machines }
+  Layout { machines, conveyors }
 }

@@ -49,6 +49,8 @@ test "mistakes are refused" {
   expect mistake_in("{header}a,60,{Int.max_value()}\n") == "2: the capacity is too large"
   expect mistake_in("{header}a,0.001,{1 << 55}\nb,60,\n")
     == "0: the capacity of the conveyor after a is too large"
+  expect mistake_in("{header}a,60,{1 << 55}\nb,0.001,\n")
+    == "0: the capacity of the conveyor after a is too large"
   expect mistake_in("{header}a,60,\"1\n") == "2: a quote isn't closed"
 }
 
