@@ -5,12 +5,14 @@ import random
 import ./changes
 import ./episodes { Episode, find }
 import ./layout
+import ./report
 
 const shift_seconds = 1200
 
-// A belt is a row of slots. `speed` times a second, each item moves on by a slot if that's free. A
-// fast belt closes its gaps, so it can absorb a short stop.
-type Belt { slots: List<Bool>, speed: Int }
+// A belt is a row of slots. The machine at its end takes `period` seconds over an item. `speed`
+// times in each period, each item moves on by a slot if that's free. A fast belt closes its gaps,
+// so it can absorb a short stop.
+type Belt { slots: List<Bool>, speed: Int, period: Int = 1 }
 
 fn Belt.advance(edit self) {
   for _ in 0..@speed {
@@ -26,18 +28,37 @@ fn full_belts(edit rng: random.Rng) -> List<Belt> {
   })
 }
 
-data Jam { machine: Int, start: Int, end: Int }
-data Shift { log: Text, output: Int }
+// Each machine is as slow as the one before, or slower, so the last only waits if there was a jam.
+// The belts only just keep up, so a gap takes the longest that it can to cross them.
+fn slowing_belts(edit rng: random.Rng) -> List<Belt> {
+  var periods = List.filled_by(1 + rng.below(3), _ => 1 + rng.below(6))
+  periods.sort()
+  periods.map(period => Belt { slots: List.filled(1 + rng.below(8), true), speed: 1, period })
+}
 
-// Every machine handles an item a second.
+// The first machine handles an item a second.
+fn period_of(belts: [Belt], machine: Int) -> Int {
+  if machine == 0 { 1 } else { belts[machine - 1].period }
+}
+
+// The log says that the machine is running during a jam that isn't logged.
+data Jam { machine: Int, start: Int, end: Int, is_logged: Bool = true }
+
+// `worked` is the seconds in which the last machine had an item in hand.
+data Shift { log: Text, output: Int, worked: Int }
+
 fn run_shift(take belts: List<Belt>, jams: [Jam]) -> Shift {
   last = belts.size
-  var states = List.filled(last + 1, ""), log = "time,machine,state\n", output = 0
+  var states = List.filled(last + 1, ""), busy_for = List.filled(last + 1, 0)
+  var log = "time,machine,state\n", output = 0, worked = 0
   for now in 0..shift_seconds {
     for machine in reverse 0..=last {
-      if machine < last { belts[machine].advance() }
-      state = if jams.any(jam => jam.machine == machine and jam.start <= now < jam.end) {
-        "fault"
+      if machine < last and now % belts[machine].period == 0 { belts[machine].advance() }
+      jam = jams.first_where(it => it.machine == machine and it.start <= now < it.end)
+      state = if jam is some(found) {
+        if found.is_logged { "fault" } else { "running" }
+      } else if busy_for[machine] > 0 {
+        "running"
       } else if machine < last and belts[machine].slots[0] {
         "blocked"
       } else if machine > 0 and belts[machine - 1].slots.last() == false {
@@ -48,7 +69,14 @@ fn run_shift(take belts: List<Belt>, jams: [Jam]) -> Shift {
 
       if state != states[machine] { log.add("{Moment.from_seconds(now)},m{machine},{state}\n") }
       states[machine] = state
-      if state != "running" { continue }
+      if state != "running" or jam is not none { continue }
+      if machine == last { worked += 1 }
+      if busy_for[machine] > 0 {
+        busy_for[machine] -= 1
+        continue
+      }
+
+      busy_for[machine] = period_of(belts, machine) - 1
       if machine > 0 {
         belts[machine - 1].slots[belts[machine - 1].slots.size - 1] = false
       }
@@ -57,14 +85,53 @@ fn run_shift(take belts: List<Belt>, jams: [Jam]) -> Shift {
     }
   }
 
-  Shift { log, output }
+  Shift { log, output, worked }
+}
+
+fn line_of(belts: [Belt]) -> layout.Layout {
+  var text = "machine,rate,capacity\n"
+  for machine in 0..=belts.size {
+    capacity = belts.get(machine)?.slots.size else 0
+    text.add("m{machine},{60 / period_of(belts, machine)},{capacity}\n")
+  }
+
+  layout.parse(text)
 }
 
 fn analyze(belts: [Belt], shift: Shift) -> List<Episode> {
-  var text = "machine,rate,capacity\n"
-  for machine, belt in belts { text.add("m{machine},60,{belt.slots.size}\n") }
-  line = layout.parse("{text}m{belts.size},60\n")
+  line = line_of(belts)
   find(line, changes.parse(shift.log, line))
+}
+
+// Reads the same shift as one of a line that runs the other way, with empty places on its belts in
+// place of items. There each shortage is a backup.
+fn analyze_mirrored(belts: [Belt], shift: Shift) -> List<Episode> {
+  var text = "machine,rate,capacity\n"
+  for machine in reverse 0..=belts.size {
+    capacity = belts.get(machine - 1)?.slots.size else 0
+    text.add("m{machine},{60 / period_of(belts, machine)},{capacity}\n")
+  }
+
+  line = layout.parse(text)
+  log = shift.log.replace("starved", "*").replace("blocked", "starved").replace("*", "blocked")
+  find(line, changes.parse(log, line))
+}
+
+// Each logged jam has to be charged just the work that the last machine would have done without it.
+fn expect_true_costs(belts: [Belt], jams: [Jam]) {
+  worked = List.filled_by(jams.size + 1, count => run_shift(belts, jams[..count]).worked)
+  var costs = List<Int>()
+  for at, jam in jams {
+    if jam.is_logged { costs.push(worked[at] - worked[at + 1]) }
+  }
+
+  shift = run_shift(belts, jams)
+  expect analyze(belts, shift).filter(it => it.is_fault()).map(it => it.seconds_lost) == costs
+
+  mirrored = analyze_mirrored(belts, shift).filter(it => it.is_fault())
+  expect costs == mirrored.map(episode => {
+    episode.effects.filter(effect => effect.machine == 0).sum(effect => effect.span.seconds())
+  })
 }
 
 test "jams that don't overlap each get exactly the output that they cost" (seed: u64) {
@@ -96,4 +163,41 @@ test "however jams overlap, all the missing output is put down to them" (seed: u
   found = analyze(belts, shift)
   expect found.all(episode => episode.is_fault())
   expect found.sum(episode => episode.seconds_lost) == shift_seconds - shift.output
+}
+
+fn separate_jams(belts: [Belt], edit rng: random.Rng) -> List<Jam> {
+  List.filled_by(3, at => {
+    start = at * 400 + rng.below(20)
+    Jam { machine: rng.below(belts.size + 1), start, end: start + 1 + rng.below(150) }
+  })
+}
+
+test "on machines of different speeds, each jam gets exactly the time that it cost" (seed: u64) {
+  var rng = random.new(seed)
+  belts = slowing_belts(edit rng)
+  expect_true_costs(belts, separate_jams(belts, edit rng))
+}
+
+test "a jam isn't charged for an unlogged stop that comes just after it" (seed: u64) {
+  var rng = random.new(seed)
+  belts = slowing_belts(edit rng)
+  machine = belts.size - 1
+  end = 1 + rng.below(60)
+  again = end + 2 * belts[machine].period
+  expect_true_costs(belts, [
+    Jam { machine, start: 0, end },
+    Jam { machine, start: again, end: again + 60, is_logged: false },
+  ])
+}
+
+test "the report's total is within an item of the output that's missing" (seed: u64) {
+  var rng = random.new(seed)
+  belts = slowing_belts(edit rng)
+  shift = run_shift(belts, separate_jams(belts, edit rng))
+  line = line_of(belts)
+  rows = report.write(line, changes.parse(shift.log, line)).lines().map(row => row.words().list())
+  total = rows.first_where(words => words.first() == "total") else panic("there's a total")
+  printed = total[1].to_float() else panic("it's a number")
+  missing = run_shift(belts, []).output - shift.output
+  expect F64(missing) <= printed < F64(missing + 1)
 }
