@@ -1,5 +1,7 @@
 // Reads the log of state changes, and turns it into each machine's stops.
 
+part lemmas/changes
+
 import ./clock { Time }
 import ./layout { Layout }
 import ./sheet { Mistake, Row }
@@ -32,19 +34,9 @@ fn read_change(row: Row) -> Change {
   Change { time, state, reason: if state == :fault { row.cell("reason") } else { "" } }
 }
 
-spec fn changes_in_order(changes: [Change]) -> Bool {
-  every later in 0..changes.size {
-    every earlier in 0..later {
-      changes[earlier].time.second() <= changes[later].time.second()
-    }
-  }
-}
-
-// Returns each machine's changes in order of time. Those at the same time keep the file's order.
+// Returns each machine's changes, in the file's order.
 fn read_changes(text: Str, layout: Layout) -> List<List<Change>> {
-  claim if succeeds {
-    result.size == layout.machines.size and every changes in result { changes_in_order(changes) }
-  }
+  claim if succeeds { result.size == layout.machines.size }
 
   var positions = Map<Text, Size>()
   for position, machine in layout.machines { positions[machine.name] = position }
@@ -62,11 +54,59 @@ fn read_changes(text: Str, layout: Layout) -> List<List<Change>> {
     by_machine[position].push(change)
   })
 
-  by_machine.map(changes => changes.sorted_by(change => change.time.moment))
+  by_machine
+}
+
+// Of two changes with the same time, the one that's later in the file comes after the other.
+spec fn comes_before(changes: [Change], first: Int, second: Int) -> Bool {
+  0 <= first < changes.size
+    and 0 <= second < changes.size
+    and (changes[first].time.moment < changes[second].time.moment
+      or (changes[first].time.moment == changes[second].time.moment and first < second))
+}
+
+// No other change comes after this one until this second is over.
+spec fn is_latest(changes: [Change], at: Int, second: Int) -> Bool {
+  0 <= at < changes.size
+    and changes[at].time.second() <= second
+    and every other, change in changes {
+      if other != at and change.time.second() <= second { comes_before(changes, other, at) }
+    }
+}
+
+// One stop covers each second in which the log has the machine stopped, and has the state that was
+// logged. None covers any other second.
+spec fn are_as_logged(stops: [Stop], changes: [Change], log_end: Int) -> Bool {
+  every state: State, second: Second {
+    stops.count(stop => stop.covers(state, second)) == Int(
+      second < log_end
+        and any at, change in changes { change.state == state and is_latest(changes, at, second) }
+    )
+  }
+}
+
+// `order` has the position of each change, from the first to the last.
+spec fn is_order_of(order: [Int], changes: [Change]) -> Bool {
+  (every at in order { 0 <= at < changes.size })
+    and (every at in 0..changes.size { order.has(at) })
+    and every later in 0..order.size {
+      every earlier in 0..later { comes_before(changes, order[earlier], order[later]) }
+    }
+}
+
+fn order_of(changes: [Change]) -> List<Int> {
+  claim is_order_of(result, changes)
+
+  List.filled_by(changes.size, at => at).sorted_by(at => changes[at].time.moment)
 }
 
 // Adds a stop, or lengthens the last one if this only repeats its state.
 fn add_stop(edit stops: List<Stop>, stop: Stop) {
+  claim every state: State, second: Second {
+    stops.count(each => each.covers(state, second))
+      == (old stops).count(each => each.covers(state, second)) + Int(stop.covers(state, second))
+  }
+
   if edit stops.last() is some(last) {
     if last.end == stop.start and last.state == stop.state and last.reason == stop.reason {
       last.end = stop.end
@@ -79,26 +119,48 @@ fn add_stop(edit stops: List<Stop>, stop: Stop) {
 
 // Each change holds until the next one, and the last until the log ends.
 fn stops_of(changes: [Change], log_end: Second) -> List<Stop> {
-  proved require changes_in_order(changes)
+  proved require every change in changes { change.time.second() <= log_end }
   claim stops_in_order(result)
+  claim are_as_logged(result, changes, log_end)
 
+  order = order_of(changes)
   var stops = List<Stop>(), reason = ""
-  for at, change in changes {
-    invariant if at < changes.size {
-      every stop in stops { stop.end <= changes[at].time.second() }
-    }
+  for place, at in order {
+    // The stops are complete up to this change.
+    invariant stops_in_order(stops)
+    invariant every stop in stops { stop.end <= second_at(changes, order, place, log_end) }
+    invariant are_as_logged(stops, changes, second_at(changes, order, place, log_end))
 
     // A fault that's repeated without its reason is still the same fault.
+    change = changes[at]
     if change.state != :fault or not change.reason.is_empty() { reason = change.reason }
 
     start = change.time.second()
-    end = if at + 1 < changes.size { changes[at + 1].time.second() } else { log_end }
+    end = if place + 1 < order.size { changes[order[place + 1]].time.second() } else { log_end }
+    spec before = stops
     if change.state is some(state) and start < end {
       add_stop(edit stops, Stop { state, start, end, reason })
     }
+
+    proof change_holds_until_next(changes, order, place, log_end, before, stops)
   }
 
   stops
+}
+
+// Of several with the same time, this is the last in the file.
+fn last_of(changes: [Change]) -> read Change? {
+  claim (result is none) == changes.is_empty()
+  claim if result is some(last) {
+    changes.has(last) and every change in changes { change.time.moment <= last.time.moment }
+  }
+
+  var last = 0
+  for at, change in changes {
+    if change.time.moment >= changes[last].time.moment { last = at }
+  }
+
+  changes.get(last)
 }
 
 fn check_end(end: Time, last_change: Time) {
@@ -111,14 +173,33 @@ fn check_end(end: Time, last_change: Time) {
   }
 }
 
+// The log lasts until `given_end` or its last change, and has the stops that the changes describe.
+spec fn ChangeLog.is_made_from(self, by_machine: [List<Change>], given_end: Time?) -> Bool {
+  @machines.size == by_machine.size
+    and (every machine, changes in by_machine {
+      are_as_logged(@machines[machine].stops, changes, @end.second())
+        and every change in changes { @start.second() <= change.time.second() <= @end.second() }
+    })
+    and if given_end is some(end) {
+      @end == end
+    } else {
+      any changes in by_machine {
+        any change in changes { change.time == @end }
+      }
+    }
+}
+
 // Reads a CSV file with a row for each change, in any order. The log lasts until `given_end`, or
 // else until its last change.
 pub fn parse(text: Str, layout: Layout, given_end: Time? = none) -> ChangeLog {
   claim if succeeds { result.is_of(layout) }
+  claim if succeeds and read_changes(text, layout) returns by_machine {
+    result.is_made_from(by_machine, given_end)
+  }
 
   by_machine = read_changes(text, layout)
-  firsts = by_machine.filter_map(changes => changes.first()?.time)
-  lasts = by_machine.filter_map(changes => changes.last()?.time)
+  firsts = by_machine.filter_map(changes => changes.min_by(change => change.time.moment)?.time)
+  lasts = by_machine.filter_map(changes => last_of(changes)?.time)
   (some(start), some(last)) = (firsts.min_by(at => at.moment), lasts.max_by(at => at.moment))
     else fail Mistake { message: "the log has no state changes" }
 
@@ -127,7 +208,7 @@ pub fn parse(text: Str, layout: Layout, given_end: Time? = none) -> ChangeLog {
   machines = by_machine.map(changes => MachineLog {
     stops: stops_of(changes, end.second()),
     has_rows: not changes.is_empty(),
-    is_still_stopped: changes.last() is some(change) and change.state is not none,
+    is_still_stopped: last_of(changes) is some(change) and change.state is not none,
   })
 
   ChangeLog { start, end, machines }

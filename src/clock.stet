@@ -18,7 +18,11 @@ pub fn Time.read(text: Str) -> Time? {
 }
 
 // The second that this time falls in.
-pub fn Time.second(self) -> Second { @moment.round_down(1s).seconds() }
+pub fn Time.second(self) -> Second {
+  claim result * 1_000_000 <= @moment.micros() < (result + 1) * 1_000_000
+
+  @moment.round_down(1s).seconds()
+}
 
 pub fn Time.is_comparable_with(self, other: Time) -> Bool {
   (@offset is none) == (other.offset is none)
