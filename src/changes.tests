@@ -84,3 +84,42 @@ test "the stops cover each second that the log has the machine stopped, once" (
     expect covering.first()?.state == logged
   }
 }
+
+type HalfSecond = Int where 0 <= it < 12
+type Reason = unstated | jam | door
+
+test "the stops and their reasons agree with a model, whatever the order of the rows" (
+  rows: List<(HalfSecond, State?, Reason)>,
+) {
+  lines = rows.map(((half, state, reason)) => {
+    written = if reason == :unstated { "" } else { reason.name }
+    "0{half / 2}.{half % 2 * 5},a,{state?.name else "running"},{written}"
+  })
+
+  var expected = List<Stop>(), logged: State? = none, cause = ""
+  for now in 0..6 {
+    was = (logged, cause)
+    for half in now * 2..now * 2 + 2 {
+      for (_, state, reason) in rows.filter(row => row.0 == half) {
+        logged = state
+        if state != :fault { cause = "" } else if reason != :unstated { cause = reason.name }
+      }
+    }
+
+    state = logged else continue
+    if was == (logged, cause) {
+      expected[expected.size - 1].end += 1
+    } else {
+      expected.push(Stop { state, start: now, end: now + 1, reason: cause })
+    }
+  }
+
+  log = read_log(["00,b,running"] + lines.map(line => line[..]), "06")
+  expect log.machines[0]
+    == MachineLog { stops: expected, has_rows: rows.size > 0, is_still_stopped: logged is not none }
+}
+
+test "the log runs from its first change to its last, wherever they are in the file" {
+  log = read_log(["20,a,fault", "40,a,running", "30,b,running", "10,b,fault", "25,a,starved"])
+  expect (log.start.second(), log.end.second()) == (10, 40)
+}
