@@ -36,12 +36,20 @@ spec fn times_blamed(episodes: [Episode], machine: Int, state: State, second: In
   episodes.sum(episode => times_listed(episode.effects, machine, state, second))
 }
 
-spec fn seconds_at(effects: [Effect], machine: Int) -> Int {
+pub spec fn seconds_at(effects: [Effect], machine: Int) -> Int {
   effects.sum(effect => if effect.machine == machine {
     effect.span.end - effect.span.start
   } else {
     0
   })
+}
+
+pub spec fn seconds_in(effects: [Effect], machine: Int, state: State) -> Int {
+  effects.sum(effect => effect.seconds_in(machine, state))
+}
+
+spec fn Effect.seconds_in(self, machine: Int, state: State) -> Int {
+  if @machine == machine and @span.state == state { @span.end - @span.start } else { 0 }
 }
 
 // Lists every span by its start. Among those that start together, causes come before effects.
@@ -57,6 +65,7 @@ fn effects_in_order(traced: [List<Span>]) -> List<Effect> {
 
   claim every machine, spans in traced {
     seconds_at(result, machine) == spans.sum(span => span.end - span.start)
+      and seconds_in(result, machine, :fault) == conveyor.span_seconds(spans, :fault)
   }
 
   claim every machine, spans in traced {
@@ -79,6 +88,11 @@ fn effects_in_order(traced: [List<Span>]) -> List<Effect> {
     invariant every done in 0..traced.size {
       seconds_at(effects, done)
         == if done < machine { traced[done].sum(span => span.end - span.start) } else { 0 }
+    }
+
+    invariant every done in 0..traced.size {
+      seconds_in(effects, done, :fault)
+        == if done < machine { conveyor.span_seconds(traced[done], :fault) } else { 0 }
     }
 
     invariant every done in 0..traced.size {
@@ -108,6 +122,12 @@ fn group_by_origin(line: [History], effects: [Effect]) -> List<Episode> {
     times_blamed(result, machine, state, second) == times_listed(effects, machine, state, second)
   }
 
+  claim every machine: Size {
+    result.sum(episode => seconds_at(episode.effects, machine)) == seconds_at(effects, machine)
+      and result.sum(episode => seconds_in(episode.effects, machine, :fault))
+        == seconds_in(effects, machine, :fault)
+  }
+
   claim result.sum(episode => episode.seconds_lost) == seconds_at(effects, line.size - 1)
   claim every episode in result { episode.is_made_from(line, effects) }
   claim every later, episode in result {
@@ -130,6 +150,13 @@ fn group_by_origin(line: [History], effects: [Effect]) -> List<Episode> {
         and episode.is_made_from(line, effects)
     }
 
+    invariant every machine: Size {
+      found.sum(episode => seconds_at(episode.effects, machine))
+          == entries[..at].sum(entry => seconds_at(entry.value, machine))
+        and found.sum(episode => seconds_in(episode.effects, machine, :fault))
+          == entries[..at].sum(entry => seconds_in(entry.value, machine, :fault))
+    }
+
     invariant found.sum(episode => episode.seconds_lost)
       == entries[..at].sum(entry => seconds_at(entry.value, line.size - 1))
     invariant every machine: Size, state: State, second: Second {
@@ -145,17 +172,22 @@ fn group_by_origin(line: [History], effects: [Effect]) -> List<Episode> {
     })
   }
 
-  prove entries.sum(entry => seconds_at(entry.value, line.size - 1))
-      == seconds_at(effects, line.size - 1) by {
+  prove every machine: Int {
+    entries.sum(entry => seconds_at(entry.value, machine)) == seconds_at(effects, machine)
+      and entries.sum(entry => seconds_in(entry.value, machine, :fault))
+        == seconds_in(effects, machine, :fault)
+  } by {
     sum_by_groups(
       effects,
       effect => effect.span.origin,
       groups,
-      effect => if effect.machine == line.size - 1 {
-        effect.span.end - effect.span.start
-      } else {
-        0
-      },
+      effect => effect.seconds_in(machine, :fault),
+    )
+    sum_by_groups(
+      effects,
+      effect => effect.span.origin,
+      groups,
+      effect => if effect.machine == machine { effect.span.end - effect.span.start } else { 0 },
     )
   }
 
@@ -216,6 +248,12 @@ fn gather(line: [History]) -> List<Episode> {
       end: stop.end,
       origin: Origin { machine, stop: index },
     })
+  }
+
+  prove every episode in found {
+    if episode.cause.state == :fault { episode.start() == episode.cause.start }
+  } by {
+    episode_begins_with_its_fault(line, effects, episode)
   }
 
   prove every machine, spans in traced {

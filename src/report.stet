@@ -4,14 +4,12 @@ import printf
 import unicode
 import ./changes { ChangeLog }
 import ./clock { Style, duration }
-import ./episodes { Effect, Episode }
+import ./episodes { Effect, Episode, follow_the_rules, line_as_given }
 import ./layout { Layout, Machine }
+import ./totals
 
-type Report { machines: [Machine], log: read ChangeLog, episodes: [Episode], style: Style }
-  claim episodes.are_in_order(@episodes)
-
-// A machine's stopped seconds, by what they're blamed on.
-type Downtime { own_faults: Size = 0, other_faults: Size = 0, unexplained: Size = 0 }
+type Report { layout: read Layout, log: read ChangeLog, episodes: [Episode], style: Style }
+  claim @log.is_of(@layout) and follow_the_rules(@episodes, line_as_given(@layout, @log))
 
 // A name from a file can't be allowed to break a line or control the terminal.
 fn add_line(edit out: Text, line: Str) { out.add("{printf.replace_control_chars(line)}\n") }
@@ -20,7 +18,7 @@ fn add_table(edit out: Text, rows: [List<Text>], alignments: [unicode.Align]) {
   for line in unicode.format_table(rows, alignments).lines() { out.add("  {line}\n") }
 }
 
-fn Report.last_machine(self) -> read Machine { @machines[@machines.size - 1] }
+fn Report.last_machine(self) -> read Machine { @layout.machines[@layout.machines.size - 1] }
 
 // What the last machine would have made in this time, to a tenth of an item.
 fn Report.items(self, seconds: Int) -> Text {
@@ -32,10 +30,10 @@ fn Report.add_heading(self, edit out: Text) {
   start = @style.with_date(@log.start.second())
   end = @style.with_date(@log.end.second())
   zone = @style.zone().map(zone => " {zone}") else ""
-  add_line(edit out, "Line: {@machines.map(machine => machine.name).join(" > ")}")
+  add_line(edit out, "Line: {@layout.machines.map(machine => machine.name).join(" > ")}")
   add_line(edit out, "Log:  {start} to {end}{zone}")
   for at, machine in @log.machines {
-    name = @machines[at].name
+    name = @layout.machines[at].name
     if not machine.has_rows {
       add_line(edit out, "Note: {name} isn't in the log, so it counts as running throughout.")
     } else if machine.is_still_stopped {
@@ -45,7 +43,7 @@ fn Report.add_heading(self, edit out: Text) {
 }
 
 fn Report.title(self, episode: Episode) -> Text {
-  name = @machines[episode.origin.machine].name
+  name = @layout.machines[episode.origin.machine].name
   match episode.cause.state {
     :fault if episode.cause.reason.is_empty() => "{name} fault"
     :fault => "{name} fault ({episode.cause.reason})"
@@ -61,8 +59,8 @@ fn Report.link(self, effect: Effect) -> Text {
     :fault => "fault"
     :starved if is_origin => "starved, no cause found upstream"
     :blocked if is_origin => "blocked, no cause found downstream"
-    :starved => "starved by {@machines[effect.machine - 1].name}"
-    :blocked => "blocked by {@machines[effect.machine + 1].name}"
+    :starved => "starved by {@layout.machines[effect.machine - 1].name}"
+    :blocked => "blocked by {@layout.machines[effect.machine + 1].name}"
   }
 }
 
@@ -74,7 +72,7 @@ fn Report.add_episodes(self, edit out: Text) {
     rows: List<List<Text>> = episode.effects.map(effect => [
       "{@style.show(effect.span.start)} to {@style.show(effect.span.end)}",
       duration(effect.span.seconds()).pad_start(8),
-      @machines[effect.machine].name,
+      @layout.machines[effect.machine].name,
       @link(effect),
     ])
 
@@ -98,7 +96,7 @@ fn Report.add_ranking(self, edit out: Text) {
       duration(episode.cause.end - episode.cause.start),
       "{at + 1}",
       @style.show(episode.cause.start),
-      @machines[episode.origin.machine].name,
+      @layout.machines[episode.origin.machine].name,
       episode.cause.reason,
     ])
   }
@@ -110,34 +108,16 @@ fn Report.add_ranking(self, edit out: Text) {
   add_table(edit out, rows, [:left, :right, :right, :right, :right])
 }
 
-fn Report.downtimes(self) -> List<Downtime> {
-  var downtimes = List.filled(@machines.size, Downtime {})
-  for episode in @episodes {
-    for effect in episode.effects {
-      edit downtime = downtimes[effect.machine]
-      if not episode.is_fault() {
-        downtime.unexplained += effect.span.seconds()
-      } else if effect.machine == episode.origin.machine {
-        downtime.own_faults += effect.span.seconds()
-      } else {
-        downtime.other_faults += effect.span.seconds()
-      }
-    }
-  }
-
-  downtimes
-}
-
 fn Report.add_downtimes(self, edit out: Text) {
   out.add("\nStopped time, by machine\n")
   var rows: List<List<Text>> = [["machine", "own faults", "other faults", "unexplained", "total"]]
-  for at, downtime in @downtimes() {
+  for at, downtime in totals.downtimes(@episodes, @layout, @log) {
     rows.push([
-      @machines[at].name,
+      @layout.machines[at].name,
       duration(downtime.own_faults),
       duration(downtime.other_faults),
       duration(downtime.unexplained),
-      duration(downtime.own_faults + downtime.other_faults + downtime.unexplained),
+      duration(downtime.total()),
     ])
   }
 
@@ -149,7 +129,7 @@ pub fn write(layout: Layout, log: ChangeLog) -> Text {
 
   found = episodes.find(layout, log)
   style = Style.new(log.start.second(), log.end.second(), log.start.offset)
-  report = Report { machines: layout.machines, log, episodes: found, style }
+  report = Report { layout, log, episodes: found, style }
 
   var out = ""
   report.add_heading(edit out)

@@ -13,6 +13,7 @@ pub spec fn line_as_given(layout: Layout, log: ChangeLog) -> [History] {
 
 pub spec fn follow_the_rules(episodes: [Episode], line: [History]) -> Bool {
   count_each_second_once(episodes, line)
+    and hold_the_stopped_time(episodes, line)
     and have_possible_causes(episodes, line)
     and are_linked_through_neighbors(episodes, line)
     and are_over_in_time(episodes, line)
@@ -28,6 +29,16 @@ spec fn count_each_second_once(episodes: [Episode], line: [History]) -> Bool {
       times_blamed(episodes, machine, state, second)
         == history.stops.count(stop => stop.covers(state, second))
     }
+  }
+}
+
+// Rule 1, as sums. A machine's effects last as long as its stops, and the same goes for its faults.
+spec fn hold_the_stopped_time(episodes: [Episode], line: [History]) -> Bool {
+  every machine, history in line {
+    episodes.sum(episode => seconds_at(episode.effects, machine))
+        == history.stops.sum(stop => stop.end - stop.start)
+      and episodes.sum(episode => seconds_in(episode.effects, machine, :fault))
+        == stop_seconds(history.stops, :fault)
   }
 }
 

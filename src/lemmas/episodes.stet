@@ -153,3 +153,13 @@ proof fn episodes_are_over_in_time(line: [History], episodes: [Episode]) {
     effect_is_over_in_time(line, episode, effect)
   }
 }
+
+proof fn episode_begins_with_its_fault(line: [History], effects: [Effect], episode: Episode) {
+  require episode.is_made_from(line, effects), start_in_order(episode.effects)
+  require every effect in effects { has_possible_origin(line, effect.machine, effect.span) }
+  require any effect in effects {
+    effect.span.origin == episode.origin and effect.span.start == episode.cause.start
+  }
+
+  claim episode.start() == episode.cause.start
+}

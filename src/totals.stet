@@ -1,0 +1,92 @@
+// Adds up the episodes, for the report's tables.
+
+import ./changes { ChangeLog }
+import ./episodes { Effect, Episode, follow_the_rules, line_as_given, seconds_at, seconds_in }
+import ./layout { Layout }
+import ./stops { Stop, stop_seconds }
+
+// A machine's stopped seconds, by what they're blamed on.
+pub data Downtime { own_faults: Size = 0, other_faults: Size = 0, unexplained: Size = 0 }
+
+pub fn Downtime.total(self) -> Size { @own_faults + @other_faults + @unexplained }
+
+// The seconds that a machine stood still in the episodes that aren't a fault's.
+pub spec fn unexplained_at(episodes: [Episode], machine: Int) -> Int {
+  episodes.sum(episode => if episode.cause.state == :fault {
+    0
+  } else {
+    seconds_at(episode.effects, machine)
+  })
+}
+
+// Its own faults and its total are as the log has them.
+pub spec fn Downtime.is_right(self, machine: Int, stops: [Stop], episodes: [Episode]) -> Bool {
+  @own_faults == stop_seconds(stops, :fault)
+    and @unexplained == unexplained_at(episodes, machine)
+    and @own_faults + @other_faults + @unexplained == stops.sum(stop => stop.end - stop.start)
+}
+
+pub fn downtimes(episodes: [Episode], layout: Layout, log: ChangeLog) -> List<Downtime> {
+  proved require log.is_of(layout), follow_the_rules(episodes, line_as_given(layout, log))
+  claim result.size == log.machines.size
+  claim every machine, downtime in result {
+    downtime.is_right(machine, log.machines[machine].stops, episodes)
+  }
+
+  var by_machine = List.filled(layout.machines.size, Downtime {})
+  for at, episode in episodes {
+    invariant every machine, downtime in by_machine {
+      downtime.own_faults == episodes[..at].sum(done => seconds_in(done.effects, machine, :fault))
+        and downtime.unexplained == unexplained_at(episodes[..at], machine)
+        and downtime.own_faults + downtime.other_faults + downtime.unexplained
+          == episodes[..at].sum(done => seconds_at(done.effects, machine))
+    }
+
+    add_episode(edit by_machine, episode)
+  }
+
+  by_machine
+}
+
+fn add_episode(edit by_machine: List<Downtime>, episode: Episode) {
+  proved require every effect in episode.effects {
+    (effect.span.state == :fault)
+      == (episode.cause.state == :fault and effect.machine == episode.origin.machine)
+  }
+
+  claim by_machine.size == (old by_machine).size
+  claim every machine, downtime in by_machine {
+    downtime.has_gained((old by_machine)[machine], machine, episode, episode.effects)
+  }
+
+  for at, effect in episode.effects {
+    invariant by_machine.size == (old by_machine).size
+    invariant every machine, downtime in by_machine {
+      downtime.has_gained((old by_machine)[machine], machine, episode, episode.effects[..at])
+    }
+
+    edit downtime = by_machine[effect.machine]
+    if not episode.is_fault() {
+      downtime.unexplained += effect.span.seconds()
+    } else if effect.machine == episode.origin.machine {
+      downtime.own_faults += effect.span.seconds()
+    } else {
+      downtime.other_faults += effect.span.seconds()
+    }
+  }
+}
+
+spec fn Downtime.has_gained(
+  self,
+  before: Downtime,
+  machine: Int,
+  episode: Episode,
+  effects: [Effect],
+) -> Bool {
+  seconds = seconds_at(effects, machine)
+  @own_faults == before.own_faults + seconds_in(effects, machine, :fault)
+    and @unexplained
+      == before.unexplained + (if episode.cause.state == :fault { 0 } else { seconds })
+    and @own_faults + @other_faults + @unexplained
+      == before.own_faults + before.other_faults + before.unexplained + seconds
+}
