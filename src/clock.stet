@@ -60,8 +60,22 @@ pub fn Style.zone(self) -> Text? {
   "UTC{sign}{(offset.abs() / 60).zero_pad(2)}:{(offset.abs() % 60).zero_pad(2)}"
 }
 
+spec fn two_digits(number: Int) -> [u8] {
+  signed_decimal(number / 10) + signed_decimal(number % 10)
+}
+
+// The hours, minutes and seconds in the text add up to `total`.
+pub spec fn shows_duration(text: [u8], total: Int) -> Bool {
+  if total < 60 { return text == signed_decimal(total) + "s" }
+  seconds = "m" + two_digits(total % 60) + "s"
+  if total < 3600 { return text == signed_decimal(total / 60) + seconds }
+  text == signed_decimal(total / 3600) + "h" + two_digits(total % 3600 / 60) + seconds
+}
+
 // Such as 45s, 4m05s or 26h00m05s.
 pub fn duration(total: Size) -> Text {
+  claim shows_duration(result, total)
+
   hours = total / 3600
   minutes = total / 60 % 60
   seconds = total % 60

@@ -285,6 +285,8 @@ pub fn rank(episodes: [Episode]) -> List<Int> {
   proved require are_in_order(episodes)
   claim every at in result { 0 <= at < episodes.size }
   claim every at, episode in episodes { result.has(at) == (episode.cause.state == :fault) }
+  claim result.sum(at => episodes[at].seconds_lost)
+    == episodes.sum(episode => if episode.cause.state == :fault { episode.seconds_lost } else { 0 })
   claim every place, later in result {
     every earlier in result[..place] {
       episodes[earlier].seconds_lost > episodes[later].seconds_lost

@@ -3,10 +3,11 @@
 import printf
 import unicode
 import ./changes { ChangeLog }
-import ./clock { Style, duration }
+import ./clock { Style, duration, shows_duration }
 import ./episodes { Effect, Episode, follow_the_rules, line_as_given }
-import ./layout { Layout, Machine }
-import ./totals
+import ./layout { Layout, Machine, Rate }
+import ./stops { stop_seconds }
+import ./totals { unexplained_at }
 
 type Report { layout: read Layout, log: read ChangeLog, episodes: [Episode], style: Style }
   claim @log.is_of(@layout) and follow_the_rules(@episodes, line_as_given(@layout, @log))
@@ -20,8 +21,19 @@ fn add_table(edit out: Text, rows: [List<Text>], alignments: [unicode.Align]) {
 
 fn Report.last_machine(self) -> read Machine { @layout.machines[@layout.machines.size - 1] }
 
+// The text has the nearest tenth to the items that are made in this time. A rate's units are
+// thousandths of an item in 60 seconds, so 6000 of them make a tenth in a second.
+spec fn shows_items(text: [u8], seconds: Int, rate: Rate) -> Bool {
+  any tenths: i128 {
+    -3000 < tenths * 6000 - seconds * rate.units <= 3000
+      and text == signed_decimal(tenths / 10) + "." + signed_decimal(tenths % 10)
+  }
+}
+
 // What the last machine would have made in this time, to a tenth of an item.
-fn Report.items(self, seconds: Int) -> Text {
+fn Report.items(self, seconds: Size) -> Text {
+  claim shows_items(result, seconds, @last_machine().rate)
+
   tenths = (i128(seconds) * @last_machine().rate.units + 3000) / 6000
   "{tenths / 10}.{tenths % 10}"
 }
@@ -80,14 +92,39 @@ fn Report.add_episodes(self, edit out: Text) {
   }
 }
 
-fn Report.add_ranking(self, edit out: Text) {
-  out.add("\n")
-  add_line(edit out, "Original faults, by output lost at {@last_machine().name}")
+// The row has this loss under "items lost" and "time lost".
+spec fn shows_loss(row: [Text], seconds: Int, rate: Rate) -> Bool {
+  row.size >= 3 and shows_items(row[1], seconds, rate) and shows_duration(row[2], seconds)
+}
+
+// Returns a header, a row for each fault, and then the unexplained loss and the total.
+fn Report.ranking_rows(self) -> List<List<Text>> {
+  spec last = @log.machines.size - 1
+  spec rate = @layout.machines[last].rate
+  spec stopped = @log.machines[last].stops.sum(stop => stop.end - stop.start)
+  claim if episodes.rank(@episodes) returns ranked {
+    result.size == ranked.size + 3
+      and ranked.sum(at => @episodes[at].seconds_lost) + unexplained_at(@episodes, last) == stopped
+      and every place, at in ranked {
+        shows_loss(result[place + 1], @episodes[at].seconds_lost, rate)
+      }
+  }
+
+  claim result.size >= 3
+    and shows_loss(result[result.size - 2], unexplained_at(@episodes, last), rate)
+    and shows_loss(result[result.size - 1], stopped, rate)
+
   var rows: List<List<Text>> = [
     ["rank", "items lost", "time lost", "lasted", "episode", "started", "machine", "reason"],
   ]
 
-  for place, at in episodes.rank(@episodes) {
+  ranking = episodes.rank(@episodes)
+  for place, at in ranking {
+    invariant rows.size == place + 1
+    invariant every done in 0..place {
+      shows_loss(rows[done + 1], @episodes[ranking[done]].seconds_lost, rate)
+    }
+
     episode = @episodes[at]
     rows.push([
       "{place + 1}",
@@ -101,17 +138,34 @@ fn Report.add_ranking(self, edit out: Text) {
     ])
   }
 
-  total = @episodes.sum(episode => episode.seconds_lost)
-  unexplained = @episodes.sum(episode => if episode.is_fault() { 0 } else { episode.seconds_lost })
+  totals.Losses { total, unexplained } = totals.losses(@episodes, @layout, @log)
   rows.push(["unexplained", @items(unexplained), duration(unexplained)])
   rows.push(["total", @items(total), duration(total)])
-  add_table(edit out, rows, [:left, :right, :right, :right, :right])
+  rows
 }
 
-fn Report.add_downtimes(self, edit out: Text) {
-  out.add("\nStopped time, by machine\n")
+// The row has the machine's faults and its total as the log has them, and columns that add up.
+spec fn Report.shows_downtime(self, row: [Text], machine: Int) -> Bool {
+  if not (0 <= machine < @log.machines.size and row.size == 5) { return false }
+  stopped = @log.machines[machine].stops.sum(stop => stop.end - stop.start)
+  own = stop_seconds(@log.machines[machine].stops, :fault)
+  unexplained = unexplained_at(@episodes, machine)
+  row[0] == @layout.machines[machine].name
+    and shows_duration(row[1], own)
+    and shows_duration(row[2], stopped - own - unexplained)
+    and shows_duration(row[3], unexplained)
+    and shows_duration(row[4], stopped)
+}
+
+fn Report.downtime_rows(self) -> List<List<Text>> {
+  claim result.size == @log.machines.size + 1
+  claim every machine in 0..@log.machines.size { @shows_downtime(result[machine + 1], machine) }
+
   var rows: List<List<Text>> = [["machine", "own faults", "other faults", "unexplained", "total"]]
   for at, downtime in totals.downtimes(@episodes, @layout, @log) {
+    invariant rows.size == at + 1
+    invariant every done in 0..at { @shows_downtime(rows[done + 1], done) }
+
     rows.push([
       @layout.machines[at].name,
       duration(downtime.own_faults),
@@ -121,7 +175,15 @@ fn Report.add_downtimes(self, edit out: Text) {
     ])
   }
 
-  add_table(edit out, rows, [:left, :right, :right, :right, :right])
+  rows
+}
+
+fn Report.add_tables(self, edit out: Text) {
+  out.add("\n")
+  add_line(edit out, "Original faults, by output lost at {@last_machine().name}")
+  add_table(edit out, @ranking_rows(), [:left, :right, :right, :right, :right])
+  out.add("\nStopped time, by machine\n")
+  add_table(edit out, @downtime_rows(), [:left, :right, :right, :right, :right])
 }
 
 pub fn write(layout: Layout, log: ChangeLog) -> Text {
@@ -135,7 +197,6 @@ pub fn write(layout: Layout, log: ChangeLog) -> Text {
   report.add_heading(edit out)
   if found.is_empty() { return "{out}\nNo machine stopped.\n" }
   report.add_episodes(edit out)
-  report.add_ranking(edit out)
-  report.add_downtimes(edit out)
+  report.add_tables(edit out)
   out
 }

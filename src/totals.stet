@@ -90,3 +90,23 @@ spec fn Downtime.has_gained(
     and @own_faults + @other_faults + @unexplained
       == before.own_faults + before.other_faults + before.unexplained + seconds
 }
+
+// The last machine's stopped seconds: all of them, and those that no fault explains.
+pub data Losses { total: Int, unexplained: Int }
+
+pub fn losses(episodes: [Episode], layout: Layout, log: ChangeLog) -> Losses {
+  proved require log.is_of(layout), follow_the_rules(episodes, line_as_given(layout, log))
+  claim result.total == log.machines[log.machines.size - 1].stops.sum(stop => stop.end - stop.start)
+  claim result.unexplained == unexplained_at(episodes, log.machines.size - 1)
+  claim result.total
+    == result.unexplained + episodes.sum(episode => if episode.cause.state == :fault {
+      episode.seconds_lost
+    } else {
+      0
+    })
+
+  Losses {
+    total: episodes.sum(episode => episode.seconds_lost),
+    unexplained: episodes.sum(episode => if episode.is_fault() { 0 } else { episode.seconds_lost }),
+  }
+}
