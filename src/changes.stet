@@ -58,11 +58,11 @@ fn read_changes(text: Str, layout: Layout) -> List<List<Change>> {
 }
 
 // Of two changes with the same time, the one that's later in the file comes after the other.
-spec fn comes_before(changes: [Change], first: Int, second: Int) -> Bool {
-  0 <= first < changes.size
-    and 0 <= second < changes.size
-    and (changes[first].time.moment < changes[second].time.moment
-      or (changes[first].time.moment == changes[second].time.moment and first < second))
+spec fn comes_before(changes: [Change], one: Int, other: Int) -> Bool {
+  0 <= one < changes.size
+    and 0 <= other < changes.size
+    and (changes[one].time.moment < changes[other].time.moment
+      or (changes[one].time.moment == changes[other].time.moment and one < other))
 }
 
 // No other change comes after this one until this second is over.
@@ -126,9 +126,10 @@ fn stops_of(changes: [Change], log_end: Second) -> List<Stop> {
   order = order_of(changes)
   var stops = List<Stop>(), reason = ""
   for place, at in order {
-    // The stops are complete up to this change.
     invariant stops_in_order(stops)
     invariant every stop in stops { stop.end <= second_at(changes, order, place, log_end) }
+
+    // The stops are complete up to this change.
     invariant are_as_logged(stops, changes, second_at(changes, order, place, log_end))
 
     // A fault that's repeated without its reason is still the same fault.

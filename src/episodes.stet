@@ -276,6 +276,7 @@ pub fn find(layout: Layout, log: ChangeLog) -> List<Episode> {
     downstream_delay: layout.machines[at].downstream_delay,
   })
 
+  // Nothing is changed on its way from the files to the tracing.
   prove line == line_as_given(layout, log)
   gather(line)
 }

@@ -86,8 +86,6 @@ pub fn parse(text: Str) -> Layout {
   var machines = List<Machine>(), conveyors = List<Conveyor>()
   var names = Set<Text>(), last_conveyor: Conveyor? = none
   sheet.each_row(text, ["machine", "rate", "capacity"], row => {
-    invariant are_connected(machines, conveyors)
-
     name = row.cell("machine")
     if name.is_empty() { fail row.mistake("the machine has no name") }
     if names.has(name) { fail row.mistake("{name} is in the line twice") }

@@ -163,9 +163,6 @@ fn Report.downtime_rows(self) -> List<List<Text>> {
 
   var rows: List<List<Text>> = [["machine", "own faults", "other faults", "unexplained", "total"]]
   for at, downtime in totals.downtimes(@episodes, @layout, @log) {
-    invariant rows.size == at + 1
-    invariant every done in 0..at { @shows_downtime(rows[done + 1], done) }
-
     rows.push([
       @layout.machines[at].name,
       duration(downtime.own_faults),

@@ -60,7 +60,6 @@ fn add_episode(edit by_machine: List<Downtime>, episode: Episode) {
   }
 
   for at, effect in episode.effects {
-    invariant by_machine.size == (old by_machine).size
     invariant every machine, downtime in by_machine {
       downtime.has_gained((old by_machine)[machine], machine, episode, episode.effects[..at])
     }

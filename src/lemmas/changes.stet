@@ -11,23 +11,6 @@ spec fn second_at(changes: [Change], order: [Int], place: Int, log_end: Int) -> 
   }
 }
 
-proof fn is_latest_until_next(
-  changes: [Change],
-  order: [Int],
-  place: Int,
-  log_end: Int,
-  second: Int,
-) {
-  require is_order_of(order, changes), 0 <= place < order.size
-  require second_at(changes, order, place, log_end)
-    <= second
-    < second_at(changes, order, place + 1, log_end)
-  claim is_latest(changes, order[place], second)
-  claim every at in 0..changes.size {
-    if is_latest(changes, at, second) { at == order[place] }
-  }
-}
-
 proof fn change_holds_until_next(
   changes: [Change],
   order: [Int],
@@ -54,11 +37,4 @@ proof fn change_holds_until_next(
   start = second_at(changes, order, place, log_end)
   end = second_at(changes, order, place + 1, log_end)
   prove start <= end
-  prove every second in start..end {
-    is_latest(changes, order[place], second) and every at in 0..changes.size {
-      if is_latest(changes, at, second) { at == order[place] }
-    }
-  } by {
-    is_latest_until_next(changes, order, place, log_end, second)
-  }
 }

@@ -19,9 +19,6 @@ proof fn span_covers(spans: [Span], stops: [Stop], stop: Stop, second: Second) {
   require tracing.accounts_for(spans, stops, stop.state), stops.has(stop)
   require stop.start <= second < stop.end
   claim any span in spans { span.covers(stop.state, second) }
-
-  count_range(stops, each => each.covers(stop.state, second))
-  count_range(spans, span => span.covers(stop.state, second))
 }
 
 // If none of a machine's spans can be felt, then none of its stops can.
@@ -68,22 +65,15 @@ proof fn effect_is_linked(
 
   Effect { machine, span } = effect
   neighbor = effect.neighbor()
-  prove has_possible_origin(line, machine, span)
   if span.state != :fault and 0 <= neighbor < line.size {
     history = line[machine]
     delay = if span.state == :starved { history.upstream_delay } else { history.downstream_delay }
     felt = tracing.felt_by(traced[neighbor], span.state)
     prove tracing.are_linked(line, machine, span.state, traced[machine], felt)
     prove span.is_linked(machine, history.stops, felt, delay)
-    prove every other in felt {
-      has_possible_origin(line, neighbor, other)
-        and other.origin.machine != machine
-        and effects.has(Effect { machine: neighbor, span: other })
-    }
 
     if span.origin.machine == machine {
       prove every second in span.start..span.end { effect.has_no_cause(line, second) } by {
-        prove conveyor.is_quiet(felt, delay, second)
         prove every stop in line[neighbor].stops {
           if stop.state == :fault or stop.state == span.state {
             not (stop.start <= second < stop.end + delay)
@@ -124,13 +114,8 @@ proof fn effect_is_over_in_time(line: [History], episode: Episode, effect: Effec
     <= episode.cause.end + delays_between(line, episode.origin.machine, effect.machine)
   decreases (effect.machine - episode.origin.machine).abs()
 
-  prove has_possible_origin(line, effect.machine, effect.span)
-    and effect.span.origin == episode.origin
-  prove effect.is_linked(episode.effects, line)
-
   if effect.machine != episode.origin.machine {
     last = effect.span.end - 1
-    prove effect.follows_one_of(episode.effects, line, last)
     if episode.effects.first_where(
       other => other.machine == effect.neighbor()
         and effect.could_feel(line, last, other.span.state, other.span.start, other.span.end)
