@@ -112,7 +112,8 @@ fn model_effect(stretch: Stretch) -> Text {
     else => ""
   }
 
-  "{time_at(start)} to {time_at(end)} {model_length(end - start)} m{machine} {state_name(letter)}{why}"
+  times = "{time_at(start)} to {time_at(end)} {model_length(end - start)}"
+  "{times} m{machine} {state_name(letter)}{why}"
 }
 
 // The report's lines, without the blank ones or the spaces that line up the columns.
