@@ -86,6 +86,9 @@ pub fn parse(text: Str) -> Layout {
   var machines = List<Machine>(), conveyors = List<Conveyor>()
   var names = Set<Text>(), last_conveyor: Conveyor? = none
   sheet.each_row(text, ["machine", "rate", "capacity"], row => {
+    // Each machine is connected to the one before as it's added.
+    invariant are_connected(machines, conveyors)
+
     name = row.cell("machine")
     if name.is_empty() { fail row.mistake("the machine has no name") }
     if names.has(name) { fail row.mistake("{name} is in the line twice") }
