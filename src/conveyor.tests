@@ -34,6 +34,13 @@ test "a stumble at the restart doesn't take the end of a long jam" {
   expect blame([(100, 160), (165, 167)], [(130, 192)], 40) == ["130-190 fault 0", "190-192 fault 1"]
 }
 
+test "nor does it take the rest of the jam if the waiting machine runs a straggler" {
+  expect blame([(0, 300), (305, 307)], [(300, 310), (311, 603)], 600)
+    == ["300-310 fault 0", "311-313 fault 1", "313-603 fault 0"]
+  expect blame([(100, 160), (165, 167)], [(130, 135), (137, 194)], 40)
+    == ["130-135 fault 0", "137-192 fault 0", "192-194 fault 1"]
+}
+
 test "a stumble that the conveyor absorbed only takes its own length from a later jam" {
   expect blame([(0, 3), (100, 900)], [(400, 900)], 600) == ["400-403 fault 0", "403-900 fault 1"]
 }
