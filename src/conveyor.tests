@@ -1,3 +1,5 @@
+import random
+
 // Machine 0 has these faults, and machine 1 runs empty at these times. Returns the spans of
 // machine 1, each with the number of the fault that it's blamed on.
 fn blame(faults: [(Second, Second)], waits: [(Second, Second)], delay: Size) -> List<Text> {
@@ -63,4 +65,33 @@ test "a blocked neighbor doesn't explain running empty" {
   upstream = link(0, [Stop { state: :blocked, start: 0, end: 9 }], :starved, [], 0)
   expect link(1, [Stop { state: :starved, start: 2, end: 9 }], :starved, upstream, 5)
     == [Span { state: :starved, start: 2, end: 9, origin: Origin { machine: 1, stop: 0 } }]
+}
+
+// Returns times in order, some of them brief and some long, with short breaks between them.
+fn random_times(edit rng: random.Rng) -> List<(Second, Second)> {
+  var end = rng.below(30)
+  List.filled_by(rng.below(8), _ => {
+    start = end + 1 + rng.below(5)
+    end = start + 1 + rng.below(if rng.below(2) == 0 { 3 } else { 40 })
+    (start, end)
+  })
+}
+
+test "no stop is blamed for longer than it lasted while another has time to spare" (seed: u64) {
+  var rng = random.new(seed)
+  faults = random_times(edit rng).map(((start, end)) => Stop { state: :fault, start, end })
+  waits = random_times(edit rng).map(((start, end)) => Stop { state: :starved, start, end })
+  delay = rng.below(100)
+
+  var spare = faults.map(fault => fault.end - fault.start)
+  for span in link(1, waits, :starved, link(0, faults, :starved, [], 0), delay) {
+    if span.origin.machine != 0 { continue }
+    for now in span.start..span.end {
+      spare[span.origin.stop] -= 1
+      if spare[span.origin.stop] >= 0 { continue }
+      for at, other in faults {
+        if other.start <= now < other.end + delay { expect spare[at] <= 0 }
+      }
+    }
+  }
 }

@@ -165,6 +165,26 @@ test "however jams overlap, all the missing output is put down to them" (seed: u
   expect found.sum(episode => episode.seconds_lost) == shift_seconds - shift.output
 }
 
+test "gaps that share a belt keep their own costs, even if the waiting machine jams" (seed: u64) {
+  var rng = random.new(seed), end = 0
+  belts = [Belt { slots: List.filled(20 + rng.below(70), true), speed: 1 }]
+  jams = List.filled_by(4, _ => {
+    start = end + 1 + rng.below(30)
+    end = start + 1 + rng.below(if rng.below(2) == 0 { 4 } else { 80 })
+    Jam { machine: 0, start, end }
+  })
+
+  interruptions = List.filled_by(rng.below(4), _ => {
+    start = rng.below(end + 90)
+    Jam { machine: 1, start, end: start + 1 + rng.below(20) }
+  })
+
+  shifts = List.filled_by(jams.size + 1, count => run_shift(belts, interruptions + jams[..count]))
+  found = analyze(belts, shifts[jams.size]).filter(episode => episode.origin.machine == 0)
+  expect found.map(episode => episode.seconds_lost)
+    == List.filled_by(jams.size, at => shifts[at].output - shifts[at + 1].output)
+}
+
 fn separate_jams(belts: [Belt], edit rng: random.Rng) -> List<Jam> {
   List.filled_by(3, at => {
     start = at * 400 + rng.below(20)
