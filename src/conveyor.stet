@@ -85,19 +85,40 @@ pub spec fn Span.is_whole_stop(self, machine: Int, stops: [Stop]) -> Bool {
     and @end == stops[@origin.stop].end
 }
 
-spec fn have_started(neighbor: [Span], used: Int, second: Int) -> Bool {
-  used <= neighbor.size and every at in 0..used { neighbor[at].start <= second }
+// The neighbor's span at this position has been blamed for `owed` seconds less than it lasted.
+type Turn { at: Size, owed: Int }
+
+// Stops cross a conveyor in order, so the neighbor's spans take turns at being blamed, each for as
+// long as it lasted. Blaming the newest would charge the end of a long jam to a stumble at the
+// restart.
+type Turns {
+  used: Size = 0,               // this many spans have begun their turn, or are too old to
+  unfinished: List<Turn> = [],  // the last is the current turn, which interrupted those before it
+  has_run: Bool = false,        // whether the waiting machine has run since it last waited
 }
 
-// Finds the neighbor's span that's responsible for the second `now`, and the time at which to ask
-// again. The first `used` spans have been blamed already, or are too old to blame.
-//
-// Stops cross a conveyor in order, so the oldest unused one comes first, and is blamed for as long
-// as it lasted. Blaming the newest would charge the end of a long jam to a stumble at the restart.
-fn find_cause(neighbor: [Span], delay: Size, now: Second, edit used: Size) -> (Origin?, Int) {
-  proved require spans_in_order(neighbor), have_started(neighbor, used, now)
-  claim have_started(neighbor, used, now)
-  claim result.1 > now
+spec fn Turns.have_started(self, neighbor: [Span], second: Int) -> Bool {
+  @used <= neighbor.size
+    and (every at in 0..@used { neighbor[at].start <= second })
+    and every turn in @unfinished { turn.at < @used }
+}
+
+fn Turn.is_over(self, neighbor: [Span], delay: Size, now: Second) -> Bool {
+  @owed <= 0 or neighbor[@at].felt_until(delay) <= now
+}
+
+// Finds the neighbor's span that's responsible for the second `now` of a wait, and the time at
+// which to ask again.
+fn Turns.find_cause(
+  edit self,
+  neighbor: [Span],
+  delay: Size,
+  now: Second,
+  wait_end: Second,
+) -> (Origin?, Int) {
+  proved require spans_in_order(neighbor), @have_started(neighbor, now), now < wait_end
+  claim @have_started(neighbor, now)
+  claim now < result.1 <= wait_end
   claim every second in now..result.1 {
     if result.0 is some(origin) {
       passes_on(neighbor, delay, second, origin)
@@ -106,19 +127,30 @@ fn find_cause(neighbor: [Span], delay: Size, now: Second, edit used: Size) -> (O
     }
   }
 
-  while used < neighbor.size and neighbor[used].felt_until(delay) <= now { used += 1 }
-
-  var owed = 0
-  if used < neighbor.size and neighbor[used].start <= now {
-    owed = neighbor[used].seconds()
-    used += 1
+  while @used < neighbor.size and neighbor[@used].felt_until(delay) <= now { @used += 1 }
+  while @unfinished.last() is some(turn) and turn.is_over(neighbor, delay, now) {
+    _ = @unfinished.pop()
   }
 
-  next_start = if used < neighbor.size { neighbor[used].start } else { Int.max_value() }
-  if used == 0 or neighbor[used - 1].felt_until(delay) <= now { return (none, next_start) }
+  // A machine that has run may have got over the current stop, so the next one goes first.
+  next_start = if @used < neighbor.size { min(neighbor[@used].start, wait_end) } else { wait_end }
+  if next_start <= now and (@unfinished.is_empty() or @has_run) {
+    @unfinished.push(Turn { at: @used, owed: neighbor[@used].seconds() })
+    @used += 1
+  }
 
-  cause = neighbor[used - 1]
-  (cause.origin, min(cause.felt_until(delay), max(now + owed, next_start)))
+  @has_run = false
+  if edit @unfinished.last() is some(turn) {
+    cause = neighbor[turn.at]
+    end = min(min(now + turn.owed, cause.felt_until(delay)), wait_end)
+    turn.owed -= end - now
+    return (cause.origin, end)
+  }
+
+  // Every turn is over, so the latest span gets what's left.
+  if @used == 0 or neighbor[@used - 1].felt_until(delay) <= now { return (none, next_start) }
+  latest = neighbor[@used - 1]
+  (latest.origin, min(latest.felt_until(delay), next_start))
 }
 
 // Adds a span, or lengthens the last one if this only continues it.
@@ -139,10 +171,10 @@ fn split_wait(
   own: Origin,
   neighbor: [Span],
   delay: Size,
-  edit used: Size,
+  edit turns: Turns,
 ) -> List<Span> {
-  proved require spans_in_order(neighbor), have_started(neighbor, used, wait.start)
-  claim have_started(neighbor, used, wait.end)
+  proved require spans_in_order(neighbor), turns.have_started(neighbor, wait.start)
+  claim turns.have_started(neighbor, wait.end)
   claim result.sum(span => span.end - span.start) == wait.end - wait.start
   claim spans_in_order(result)
   claim every span in result {
@@ -171,8 +203,7 @@ fn split_wait(
         == Int(wait.covers(state, second) and second < now)
     }
 
-    (cause, until) = find_cause(neighbor, delay, now, edit used)
-    end = min(until, wait.end)
+    (cause, end) = turns.find_cause(neighbor, delay, now, wait.end)
     add_span(edit spans, Span { state: wait.state, start: now, end, origin: cause else own })
     now = end
   }
@@ -213,7 +244,7 @@ pub fn link(
     }
   }
 
-  var spans = List<Span>(), used: Size = 0
+  var spans = List<Span>(), turns = Turns {}
   for index, stop in stops {
     invariant every state: State {
       if state == :fault or state == wait {
@@ -227,7 +258,7 @@ pub fn link(
       }
     }
 
-    invariant every later in index..stops.size { have_started(neighbor, used, stops[later].start) }
+    invariant every later in index..stops.size { turns.have_started(neighbor, stops[later].start) }
     invariant every later in index..stops.size {
       every span in spans { span.end <= stops[later].start }
     }
@@ -245,11 +276,13 @@ pub fn link(
       }
     }
 
+    if index > 0 and stops[index - 1].end < stop.start { turns.has_run = true }
+
     own = Origin { machine, stop: index }
     if stop.state == :fault {
       spans.push(Span { state: :fault, start: stop.start, end: stop.end, origin: own })
     } else if stop.state == wait {
-      spans.append(split_wait(stop, own, neighbor, delay, edit used))
+      spans.append(split_wait(stop, own, neighbor, delay, edit turns))
     }
   }
 

@@ -5,7 +5,7 @@ import random
 import ./conveyor { Origin }
 
 // A stretch of seconds in which a machine had the same state and the same origin.
-data Run { start: Int, end: Int, origin: Origin, is_blamed: Bool = false }
+data Run { start: Int, end: Int, origin: Origin, seconds_blamed: Int = 0 }
 
 // Returns what a machine passes on to a neighbor that waits in the way that `wait` says.
 fn runs_of(row: Str, origins: [Origin?], wait: u8) -> List<Run> {
@@ -24,27 +24,21 @@ fn runs_of(row: Str, origins: [Origin?], wait: u8) -> List<Run> {
 }
 
 fn blame_waits(row: Str, wait: u8, take runs: List<Run>, delay: Int, edit origins: List<Origin?>) {
-  var cause: Int? = none, owed = 0
+  var has_run = false
   for now, letter in row.bytes {
-    if letter != wait {
-      owed = 0
-      continue
-    }
+    if letter == '.' { has_run = true }
+    if letter != wait { continue }
 
     felt =
       List.filled_by(runs.size, at => at).filter(at => runs[at].start <= now < runs[at].end + delay)
-    if owed <= 0 or not felt.any(at => cause == at) {
-      cause = felt.last()
-      owed = 0
-      if felt.first_where(at => not runs[at].is_blamed) is some(at) {
-        cause = at
-        owed = runs[at].end - runs[at].start
-        runs[at].is_blamed = true
-      }
+    fresh = felt.first_where(at => runs[at].seconds_blamed == 0)
+    begun = felt.last_where(at => 0 < runs[at].seconds_blamed < runs[at].end - runs[at].start)
+    in_turn = if has_run { fresh else begun } else { begun else fresh }
+    has_run = false
+    if (in_turn else felt.last()) is some(at) {
+      runs[at].seconds_blamed += 1
+      origins[now] = runs[at].origin
     }
-
-    owed -= 1
-    if cause is some(at) { origins[now] = runs[at].origin }
   }
 }
 
