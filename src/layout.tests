@@ -35,6 +35,18 @@ test "a spreadsheet's habits are accepted" {
   ]
 }
 
+test "a no-break space doesn't hide the measured delays" {
+  expect delays("machine,rate,capacity,delay\u{a0}\na,60,1,60\nb,60\n") == [(0, 60), (60, 0)]
+}
+
+test "columns that are ignored may have the same name" {
+  expect delays("machine,rate,unit,capacity,unit\na,60,bpm,5,bottles\nb,60\n") == [(0, 5), (5, 0)]
+}
+
+test "a blank row may come before the header" {
+  expect delays(",,\n{header}a,60,5\nb,60\n") == [(0, 5), (5, 0)]
+}
+
 test "mistakes are refused" {
   expect mistake_in("") == "0: the file is empty"
   expect mistake_in("machine,rate,capacity,Rate\n") == "0: the header has \"rate\" twice"
