@@ -42,7 +42,7 @@ fn read_changes(text: Str, layout: Layout) -> List<List<Change>> {
   for position, machine in layout.machines { positions[machine.name] = position }
 
   var by_machine = List.filled(layout.machines.size, List<Change>()), previous: Time? = none
-  sheet.each_row(text, ["time", "machine", "state"], row => {
+  sheet.each_row(text, ["time", "machine", "state"], ["reason"], row => {
     change = read_change(row)
     if previous is some(time) and not time.is_comparable_with(change.time) {
       fail row.mistake("either every time has a UTC offset, or none does")

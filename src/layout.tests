@@ -50,6 +50,7 @@ test "a blank row may come before the header" {
 test "mistakes are refused" {
   expect mistake_in("") == "0: the file is empty"
   expect mistake_in("machine,rate,capacity,Rate\n") == "0: the header has \"rate\" twice"
+  expect mistake_in("machine,rate,capacity,delay,delay\n") == "0: the header has \"delay\" twice"
   expect mistake_in("{header}a,7,5,10\n") == "2: the row has more cells than the header"
   expect mistake_in("machine,capacity\na,1\n") == "0: the header has no \"rate\" column"
   expect mistake_in(header) == "0: the line has no machines"

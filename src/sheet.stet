@@ -1,6 +1,7 @@
 // Reads the rows of a CSV file that a person or a spreadsheet wrote.
 
 import csv
+import unicode
 
 // What's wrong with an input file, and on which line, if it's about just one.
 pub data Mistake { line: Size? = none, message: Text }
@@ -11,36 +12,59 @@ pub type Row { header: [Text], cells: [Text], line: Size }
 // or if the row ends before it.
 pub fn Row.cell(self, column: Str) -> Str {
   at = @header.find_where(name => name == column) else return ""
-  if at < @cells.size { @cells[at].trim() } else { "" }
+  if at < @cells.size { unicode.trim(@cells[at]) } else { "" }
 }
 
 pub fn Row.mistake(self, message: Str) -> Mistake { Mistake { line: @line, message } }
 
-fn read_header(edit reader: csv.Reader, required: [Str]) -> List<Text> {
-  if not reader.next() { fail Mistake { message: "the file is empty" } }
-  header = reader.row.map(name => name.trim().lower_ascii())
-  var seen = Set<Text>()
-  for name in header {
-    if seen.has(name) { fail Mistake { message: "the header has \"{name}\" twice" } }
-    if not name.is_empty() { seen.add(name) }
+// Moves to the next row that isn't blank, and returns false if there's none.
+fn next_row(edit reader: csv.Reader) -> Bool {
+  while reader.next() {
+    if not reader.row.all(cell => cell.is_blank()) { return true }
   }
 
-  for name in required {
-    if not seen.has(name) {
-      fail Mistake { message: "the header has no \"{name}\" column" }
+  false
+}
+
+fn read_header(edit reader: csv.Reader, required: [Str], optional: [Str]) -> List<Text> {
+  if not next_row(edit reader) { fail Mistake { message: "the file is empty" } }
+  header = reader.row.map(name => unicode.trim(name).lower_ascii())
+  for column in required + optional {
+    if header.count(name => name == column) > 1 {
+      fail Mistake { message: "the header has \"{column}\" twice" }
+    }
+  }
+
+  for column in required {
+    if not header.any(name => name == column) {
+      fail Mistake { message: "the header has no \"{column}\" column" }
     }
   }
 
   header
 }
 
-// Passes each row that isn't blank to `handle`. Columns are found by name, in any order or case.
-pub fn each_row(text: Str, required: [Str], handle: fn(Row) fails Mistake) {
-  var reader = csv.reader(text, csv.guess_separator(text))
+const separators: List<csv.Separator> = [',', ';', '\t', '|']
+
+// The separator is the one that gives a good header, since blank rows can mislead a guess. If none
+// does, the guess is only used to say what's wrong.
+fn find_separator(text: Str, required: [Str]) -> csv.Separator {
+  for separator in separators {
+    var reader = csv.reader(text, separator)
+    _ = read_header(edit reader, required, []) catch _ { continue }
+    return separator
+  }
+
+  csv.guess_separator(text)
+}
+
+// Passes each row that isn't blank to `handle`. Columns are found by name, in any order or case,
+// and those that are neither required nor optional are ignored.
+pub fn each_row(text: Str, required: [Str], optional: [Str], handle: fn(Row) fails Mistake) {
+  var reader = csv.reader(text, find_separator(text, required))
   {
-    header = read_header(edit reader, required)
-    while reader.next() {
-      if reader.row.all(cell => cell.is_blank()) { continue }
+    header = read_header(edit reader, required, optional)
+    while next_row(edit reader) {
       row = Row { header, cells: reader.row, line: reader.line }
       if row.cells.size > header.size { fail row.mistake("the row has more cells than the header") }
       handle(row)

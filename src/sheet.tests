@@ -33,7 +33,7 @@ test "spaces, other columns and blank rows never change what's read" (seed: u64)
   }
 
   var found = List<List<Text>>()
-  each_row(cluttered(rows, edit rng), ["machine", "state"], row => {
+  each_row(cluttered(rows, edit rng), ["machine", "state"], ["reason"], row => {
     found.push(rows[0].map(column => copy row.cell(column)))
   })
 
