@@ -85,6 +85,15 @@ test "a log with no stops" with scenarios {
   })
 }
 
+test "a stop that's too late or too brief to have a second isn't denied" with scenarios {
+  with_tool(() => {
+    restart = each("", "2027-01-06 08:00:00.9,filler,running\n")
+    log = "{header}2027-01-06 08:00:00,filler,fault,jam\n{restart}"
+    report = run_command("pair.csv -", input: log).stdout
+    expect report.lines().last() == "The log has no stopped seconds to trace."
+  })
+}
+
 test "a reason can't break a line or control the terminal" with scenarios {
   with_tool(() => {
     log = "{header}2027-01-06 08:00:00,filler,fault,\"a\nb\u{1b}c\"\n"
