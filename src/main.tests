@@ -79,7 +79,7 @@ test "a log with no stops" with scenarios {
         Log:  2027-01-06 08:00:00 to 2027-01-06 08:00:00
         Note: packer isn't in the log, so it counts as running throughout.
 
-        No machine stopped.
+        The log has no stopped seconds to trace.
 
         """
   })

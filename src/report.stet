@@ -192,7 +192,7 @@ pub fn write(layout: Layout, log: ChangeLog) -> Text {
 
   var out = ""
   report.add_heading(edit out)
-  if found.is_empty() { return "{out}\nNo machine stopped.\n" }
+  if found.is_empty() { return "{out}\nThe log has no stopped seconds to trace.\n" }
   report.add_episodes(edit out)
   report.add_tables(edit out)
   out

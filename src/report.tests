@@ -125,7 +125,7 @@ fn model_report(line: [Station]) -> List<Text> {
     "Log: 2027-01-06 08:00:00 to 2027-01-06 {time_at(shift_seconds)}",
   ]
 
-  if stretches.is_empty() { return lines + ["No machine stopped."] }
+  if stretches.is_empty() { return lines + ["The log has no stopped seconds to trace."] }
 
   // Each episode's first stretch, and what the episode cost.
   var firsts = List<(Stretch, Int)>()
