@@ -43,6 +43,16 @@ test "nor does it take the rest of the jam if the waiting machine runs a straggl
     == ["130-135 fault 0", "137-192 fault 0", "192-194 fault 1"]
 }
 
+test "nor does it take the time that items need to arrive after the jam" {
+  expect blame([(0, 60), (65, 67)], [(10, 180)], 600)
+    == ["10-70 fault 0", "70-72 fault 1", "72-180 fault 0"]
+}
+
+test "a jam that the machine has got over doesn't take the end of the next one's wait" {
+  expect blame([(0, 300), (400, 430)], [(10, 330), (410, 500)], 600)
+    == ["10-330 fault 0", "410-500 fault 1"]
+}
+
 test "a stumble that the conveyor absorbed only takes its own length from a later jam" {
   expect blame([(0, 3), (100, 900)], [(400, 900)], 600) == ["400-403 fault 0", "403-900 fault 1"]
 }
