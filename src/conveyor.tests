@@ -1,11 +1,16 @@
 import random
 
 // Machine 0 has these faults, and machine 1 runs empty at these times. Returns the spans of
-// machine 1, each with the number of the fault that it's blamed on.
-fn blame(faults: [(Second, Second)], waits: [(Second, Second)], delay: Size) -> List<Text> {
+// machine 1.
+fn spans_of(faults: [(Second, Second)], waits: [(Second, Second)], delay: Size) -> List<Span> {
   upstream = faults.map(((start, end)) => Stop { state: :fault, start, end })
   downstream = waits.map(((start, end)) => Stop { state: :starved, start, end })
-  link(1, downstream, :starved, link(0, upstream, :starved, [], 0), delay).map(span => {
+  link(1, downstream, :starved, link(0, upstream, :starved, [], 0), delay)
+}
+
+// Describes those spans, each with the number of the fault that it's blamed on.
+fn blame(faults: [(Second, Second)], waits: [(Second, Second)], delay: Size) -> List<Text> {
+  spans_of(faults, waits, delay).map(span => {
     cause = if span.origin.machine == 0 { "fault {span.origin.stop}" } else { "unexplained" }
     "{span.start}-{span.end} {cause}"
   })
@@ -89,19 +94,36 @@ fn random_times(edit rng: random.Rng) -> List<(Second, Second)> {
 
 test "no stop is blamed for longer than it lasted while another has time to spare" (seed: u64) {
   var rng = random.new(seed)
-  faults = random_times(edit rng).map(((start, end)) => Stop { state: :fault, start, end })
-  waits = random_times(edit rng).map(((start, end)) => Stop { state: :starved, start, end })
+  faults = random_times(edit rng)
+  waits = random_times(edit rng)
   delay = rng.below(100)
 
-  var spare = faults.map(fault => fault.end - fault.start)
-  for span in link(1, waits, :starved, link(0, faults, :starved, [], 0), delay) {
+  var spare = faults.map(((start, end)) => end - start)
+  for span in spans_of(faults, waits, delay) {
     if span.origin.machine != 0 { continue }
     for now in span.start..span.end {
       spare[span.origin.stop] -= 1
       if spare[span.origin.stop] >= 0 { continue }
-      for at, other in faults {
-        if other.start <= now < other.end + delay { expect spare[at] <= 0 }
+      for at, (start, end) in faults {
+        if start <= now < end + delay { expect spare[at] <= 0 }
       }
     }
   }
+}
+
+test "shorter stops only take their own length from an unbroken wait for a jam" (seed: u64) {
+  var rng = random.new(seed)
+  jam: List<(Second, Second)> = [(-50, 0)]
+  stumbles = random_times(edit rng)
+  start = rng.below(100) - 50
+  waits: List<(Second, Second)> = [(start, start + 1 + rng.below(300))]
+  delay = rng.below(300)
+
+  [alone, with_stumbles] = [jam, jam + stumbles].map(faults => {
+    spans_of(faults, waits, delay)
+      .filter(span => span.origin == Origin { machine: 0, stop: 0 })
+      .sum(span => span.seconds())
+  }) else panic("there are two")
+
+  expect 0 <= alone - with_stumbles <= stumbles.sum(times => times.1 - times.0)
 }
