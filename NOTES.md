@@ -22,6 +22,7 @@
 - Column names and states may be in any case, but machine names have to match exactly. Cells are trimmed, and other columns and blank rows are ignored. Files are UTF-8, separated by commas, semicolons, tabs or bars.
 - A rate is above 0, with at most three decimal places. A capacity or a delay is a whole number, and may be 0. A delay from a capacity is rounded up to a whole second.
 - If the waiting machine runs and then waits again, the neighbor's next stop is blamed first, if it has begun. The stop whose turn was interrupted then gets the rest of its length, while it can still be felt. A turn simply goes on after the waiting machine's own fault, or its wait of the other kind.
+- What's left of a wait goes to the longest stop that can be felt, and the latest in a tie. But if the machine has run, every earlier turn is over, and its next wait begins with a new stop, the stops before that one get no more.
 - The unexplained parts of one wait are one episode, which begins at the first of them. Episodes are numbered in the order that they began.
 - Faults that cost the same are ranked earliest first, and those that cost nothing are ranked too.
 - Each figure for items is rounded to a tenth by itself, so a column's total can differ slightly from the sum of its rows.

@@ -70,7 +70,7 @@ It exits with 1 for a mistake in a file, 2 for a wrong command line or a file it
 - A machine's own fault is an original fault.
 - A starved machine is linked to a fault or a shortage of the machine before it, and a blocked one to a fault or a backup of the machine after it. The links lead back to an original fault.
 - A stop can be felt across a conveyor from when it starts until the conveyor's *delay* after it ends. The delay is the time that the waiting machine takes to empty or fill the conveyor: the capacity divided by its rate.
-- If several stops can be felt, they're blamed in the order they happened, each for as long as it lasted, and the last one for what's left. So a stumble at the restart doesn't take the blame for the jam before it. This is an estimate, since the log doesn't say how full a conveyor was.
+- If several stops can be felt, they're blamed in the order they happened, each for as long as it lasted, and the longest for what's left. So a stumble at the restart doesn't take the blame for the jam before it. This is an estimate, since the log doesn't say how full a conveyor was.
 - If none can be felt, the wait is *unexplained*, and so are the waits that it causes.
 - The output lost is the time that the last machine stood still, at that machine's rate.
 

@@ -89,22 +89,38 @@ pub spec fn Span.is_whole_stop(self, machine: Int, stops: [Stop]) -> Bool {
 type Turn { at: Size, owed: Int }
 
 // Stops cross a conveyor in order, so the neighbor's spans take turns at being blamed, each for as
-// long as it lasted. Blaming the newest would charge the end of a long jam to a stumble at the
-// restart.
+// long as it lasted, and the longest gets what's left. Blaming the newest would charge the end of a
+// long jam to a stumble at the restart.
 type Turns {
   used: Size = 0,               // this many spans have begun their turn, or are too old to
   unfinished: List<Turn> = [],  // the last is the current turn, which interrupted those before it
   has_run: Bool = false,        // whether the waiting machine has run since it last waited
+  longest: Size = 0,            // the longest span's position, since a wait last began afresh
 }
 
 spec fn Turns.have_started(self, neighbor: [Span], second: Int) -> Bool {
   @used <= neighbor.size
+    and @longest < max(@used, 1)
     and (every at in 0..@used { neighbor[at].start <= second })
     and every turn in @unfinished { turn.at < @used }
 }
 
 fn Turn.is_over(self, neighbor: [Span], delay: Size, now: Second) -> Bool {
   @owed <= 0 or neighbor[@at].felt_until(delay) <= now
+}
+
+// Returns the position of the longest span that can still be felt, and the latest in a tie.
+fn find_longest_felt(spans: [Span], delay: Size, now: Second) -> Size {
+  proved require spans.size > 0 and now < spans[spans.size - 1].felt_until(delay)
+  claim result < spans.size and now < spans[result].felt_until(delay)
+
+  var longest = spans.size - 1
+  for at, span in reverse spans {
+    if span.felt_until(delay) <= now { break }
+    if span.seconds() > spans[longest].seconds() { longest = at }
+  }
+
+  longest
 }
 
 // Finds the neighbor's span that's responsible for the second `now` of a wait, and the time at
@@ -135,7 +151,11 @@ fn Turns.find_cause(
   // A machine that has run may have got over the current stop, so the next one goes first.
   next_start = if @used < neighbor.size { min(neighbor[@used].start, wait_end) } else { wait_end }
   if next_start <= now and (@unfinished.is_empty() or @has_run) {
-    @unfinished.push(Turn { at: @used, owed: neighbor[@used].seconds() })
+    // If it has got over them all, the earlier stops have no share in what's left of this wait.
+    is_afresh = @has_run and @unfinished.is_empty()
+    seconds = neighbor[@used].seconds()
+    if is_afresh or seconds >= neighbor[@longest].seconds() { @longest = @used }
+    @unfinished.push(Turn { at: @used, owed: seconds })
     @used += 1
   }
 
@@ -147,10 +167,14 @@ fn Turns.find_cause(
     return (cause.origin, end)
   }
 
-  // Every turn is over, so the latest span gets what's left.
+  // Every turn is over.
   if @used == 0 or neighbor[@used - 1].felt_until(delay) <= now { return (none, next_start) }
-  latest = neighbor[@used - 1]
-  (latest.origin, min(latest.felt_until(delay), next_start))
+  if neighbor[@longest].felt_until(delay) <= now {
+    @longest = find_longest_felt(neighbor[..@used], delay, now)
+  }
+
+  longest = neighbor[@longest]
+  (longest.origin, min(longest.felt_until(delay), next_start))
 }
 
 // Adds a span, or lengthens the last one if this only continues it.

@@ -24,7 +24,7 @@ fn runs_of(row: Str, origins: [Origin?], wait: u8) -> List<Run> {
 }
 
 fn blame_waits(row: Str, wait: u8, take runs: List<Run>, delay: Int, edit origins: List<Origin?>) {
-  var has_run = false
+  var has_run = false, began_afresh = 0
   for now, letter in row.bytes {
     if letter == '.' { has_run = true }
     if letter != wait { continue }
@@ -34,8 +34,12 @@ fn blame_waits(row: Str, wait: u8, take runs: List<Run>, delay: Int, edit origin
     fresh = felt.first_where(at => runs[at].seconds_blamed == 0)
     begun = felt.last_where(at => 0 < runs[at].seconds_blamed < runs[at].end - runs[at].start)
     in_turn = if has_run { fresh else begun } else { begun else fresh }
+    if has_run and begun is none and fresh is some(at) { began_afresh = at }
     has_run = false
-    if (in_turn else felt.last()) is some(at) {
+
+    longest =
+      felt.filter(at => at >= began_afresh).max_by(at => (runs[at].end - runs[at].start, at))
+    if (in_turn else longest) is some(at) {
       runs[at].seconds_blamed += 1
       origins[now] = runs[at].origin
     }
