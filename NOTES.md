@@ -1,10 +1,11 @@
 # Notes
 
 ## Open questions about the spec
-- **Is the "effect" of a fault a second, or a whole wait?** Here it's a second, since that's what the spec assigns. If a machine is already empty when its neighbor jams, the seconds before the jam stay unexplained, and those from the jam on go to the jam. Otherwise a log that's a second out would hide an hour's fault.
+- **Is the "effect" of a fault a second, or a whole wait?** Here it's a second, since that's what the spec assigns. If a machine is already empty when its neighbor jams, the seconds before the jam stay unexplained, and those from the jam on go to the jam. Otherwise a log that's a second out would hide an hour's fault. But a one-second fault during a long wait can be charged the conveyor's whole delay.
 - **Where do speeds come from?** The spec lists none, but a capacity can't become a delay, nor a stop become lost output, without one. So the line's file has to give each machine's rate.
 - **Who pays when two faults overlap?** The spec allows one fault for each second, so nothing is shared. A machine's own fault always keeps its seconds, and a wait goes to its neighbor's stops in the order they happened.
 - **Is waiting for a slower neighbor a stoppage?** A fast machine beside a slow one keeps running empty or backing up with no fault anywhere. If the log records those waits, they're unexplained, or go to a stop of the neighbor's that can still be felt. At the last machine they count as lost output.
+- **Should a doubtful log be refused?** One that's newest first with tied times, or crosses a clock change without offsets, is read as written, and can give a wrong report. REVIEWS.md has these and other cases to decide.
 
 ## Rules that must always hold
 1. Every second that a machine stood still is counted exactly once, for one original fault or as unexplained. No second of running is counted.
@@ -19,7 +20,7 @@
 - Fractions of a second only order the rows, to the microsecond. Each second has the state of the machine's last change in it, so a stop that starts and ends within one second is dropped. Of rows with the same time, the later in the file wins.
 - A row that repeats a machine's state continues its stop. A fault with a different reason is a new fault, but one with no reason continues the fault before it. Other states' reasons are ignored.
 - A log can't mix times with and without offsets, and `--end` has to match it and can't be before its last change. Times are printed with the offset of the earliest change, and with dates only if the log crosses midnight. One that this offset takes past the year 9999 is printed as that year's last second.
-- Column names and states may be in any case, but machine names have to match exactly. Cells are trimmed, and other columns and blank rows are ignored. Files are UTF-8, separated by commas, semicolons, tabs or bars.
+- Column names and states may be in any case, but machine names have to match exactly. Cells are trimmed, and other columns and blank rows are ignored. A column that's used can't be there twice. Files are UTF-8, separated by commas, semicolons, tabs or bars.
 - A rate is above 0, with at most three decimal places. A capacity or a delay is a whole number, and may be 0. A delay from a capacity is rounded up to a whole second.
 - If the waiting machine runs and then waits again, the neighbor's next stop is blamed first, if it has begun. The stop whose turn was interrupted then gets the rest of its length, while it can still be felt. A turn simply goes on after the waiting machine's own fault, or its wait of the other kind.
 - What's left of a wait goes to the longest stop that can be felt, and the latest in a tie. But if the machine has run, every earlier turn is over, and its next wait begins with a new stop, the stops before that one get no more.
