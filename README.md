@@ -53,7 +53,7 @@ prints
 | `capacity` | how many items fit on the conveyor after it. The last machine needs none |
 | `delay` (optional) | that conveyor's delay in seconds, if you've measured it. It replaces the one worked out from the capacity |
 
-**CHANGES** has a row for each state change, in any order.
+**CHANGES** has a row for each state change, in any order. But if a machine has two rows with the same time, the one that happened first has to come first.
 
 | Column | Holds |
 |-|-|
@@ -76,13 +76,13 @@ It exits with 1 for a mistake in a file, 2 for a wrong command line or a file it
 
 ## What's proved, and what's tested
 The proofs start from the rows that were read from the two files, and end at the episodes and the cells of the report's two tables. src/rules.stet states the rules about episodes. For any files that are accepted, these are proved:
-- A machine's stops are just the seconds in which its rows have it stopped, in the state that was logged, up to the log's end. That holds for rows in any order, and for rows with the same time.
+- A machine's stops are just the seconds in which its rows have it stopped, in the state that was logged, up to the log's end. Each second has the state of the last change in it, so a stop within one second, or one that starts as the log ends, isn't counted.
 - A conveyor's delay is the measured one, or else the fewest whole seconds in which the waiting machine can empty or fill it. Blame is traced with these delays and stops.
 - Every stopped second is in exactly one episode, a fault's or an unexplained one, and no running second is in any.
 - Running empty is only blamed on a fault upstream, and backing up only on one downstream.
-- No second is blamed on a fault that started after it.
-- A wait is only blamed on a fault that had stopped the next machine along, at most the conveyor's delay earlier. So nothing is blamed on a fault once it's over and the delays of the conveyors in between have passed.
-- A wait is only put down to no cause if the neighbor has no stop that can still be felt.
+- No second is blamed on a fault that started after it. The wait that it's part of may have begun before the fault.
+- A wait is only blamed on a fault that had stopped the neighbor that it's waiting for, at most the conveyor's delay earlier. So nothing is blamed on a fault once it's over and the delays of the conveyors in between have passed.
+- A wait is only put down to no cause if the neighbor has no fault, and no wait of the same kind, that can still be felt.
 - Episodes are in the order that they began. Each fault has one episode and one place in the ranking, which is in order of time lost, and earliest first in a tie.
 - In the ranking, the faults' time lost and the unexplained time add up to the total, which is the time that the last machine stood still. Each figure for items is that row's time at the last machine's rate, to the nearest tenth.
 - In the table by machine, each row adds up, and its own faults and its total are as the log has them.
@@ -90,8 +90,8 @@ The proofs start from the rows that were read from the two files, and end at the
 These are only tested:
 - The command line, and reading the files into rows: CSV, times, numbers and states, which machine a row is about, that a measured delay replaces the capacity, and which files are refused.
 - A fault's reason, and whether a repeated state continues a stop or starts a new one. Both are compared with a model.
-- Which stop is blamed when several can be felt. That's compared with a second-by-second model.
+- Which stop is blamed when several can be felt, which can decide the ranking. That's compared with a second-by-second model, and generated cases check that a short stop doesn't take a long one's loss.
 - The rest of the report: its heading and notes, the episodes' text, the ranking's columns other than the two losses, lining up the tables, and printing. Whole reports on generated lines are compared with a model's.
-- That the method fits a real line. On simulated lines whose items really move, each jam that overlaps no other gets just the time that it cost. Their machines all have one speed, or get slower toward one end. Overlapping jams are only tried at one speed, and only their total is checked.
+- That the method fits a real line. On simulated lines whose items really move, each jam that overlaps no other gets just the time that it cost. Their conveyors start full, and their machines all have one speed, or get slower toward one end. Overlapping jams are only tried at one speed. Each one's cost is checked on a line of two machines, and otherwise only their total.
 
 Overflow and indexes are checked as the program runs, and the proofs say nothing of a run that such a check stops. A million state changes on 20 machines take about a second and 175 MB.
