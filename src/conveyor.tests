@@ -36,6 +36,37 @@ test "a fault isn't blamed for the seconds before it" {
   expect blame([(100, 200)], [(90, 100)], 30) == ["90-100 unexplained"]
 }
 
+test "once a wait has had no cause, it's only linked while the neighbor is stopped" {
+  expect blame([(100, 101), (110, 115)], [(90, 200)], 600) == [
+    "90-100 unexplained",
+    "100-101 fault 0",
+    "101-110 unexplained",
+    "110-115 fault 1",
+    "115-200 unexplained",
+  ]
+
+  expect blame([(0, 10), (50, 51)], [(5, 90)], 30)
+    == ["5-40 fault 0", "40-50 unexplained", "50-51 fault 1", "51-90 unexplained"]
+}
+
+test "the next wait has the delay again, and the seconds already blamed count toward a turn" {
+  expect blame([(100, 101)], [(90, 110), (111, 200)], 30) == [
+    "90-100 unexplained",
+    "100-101 fault 0",
+    "101-110 unexplained",
+    "111-131 fault 0",
+    "131-200 unexplained",
+  ]
+
+  expect blame([(100, 120), (125, 127)], [(90, 110), (115, 140)], 30) == [
+    "90-100 unexplained",
+    "100-110 fault 0",
+    "115-125 fault 0",
+    "125-127 fault 1",
+    "127-140 fault 0",
+  ]
+}
+
 test "a stumble at the restart doesn't take the end of a long jam" {
   expect blame([(100, 160), (165, 167)], [(130, 190)], 40) == ["130-190 fault 0"]
   expect blame([(100, 160), (165, 167)], [(130, 192)], 40) == ["130-190 fault 0", "190-192 fault 1"]

@@ -88,6 +88,23 @@ test "what follows from an unexplained wait is unexplained" {
   expect_blame(1, [("ssss..", "????.."), (".ssss.", ".????.")])
 }
 
+test "a wait with no cause only follows a neighbor's wait while that lasts" {
+  expect_blame(3, [
+    ("...f......", "...0......"),
+    ("....ss.b..", "....00.?.."),
+    ("ssssssssss", "????00????"),
+  ])
+}
+
+test "the delay comes back when the waiting machine has a fault or the other kind of wait" {
+  expect_blame(4, [(".f......", ".0......"), ("sssfssss", "?0?100??")])
+  expect_blame(4, [("bbbsbbbb", "?1??11??"), (".f......", ".1......")])
+}
+
+test "a wait that's linked to a neighbor's unexplained wait keeps the delay" {
+  expect_blame(3, [("s.f......", "?.0......"), ("sssssssss", "??0000???")])
+}
+
 test "tracing agrees with a model that goes second by second" (seed: u64) {
   var rng = random.new(seed), rows = List<Text>(), delays = List<(Size, Size)>()
   for _ in 0..=rng.below(6) {
