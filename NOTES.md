@@ -14,6 +14,7 @@
 4. Blame never skips a machine or outlasts a conveyor: a wait is only blamed on a fault that had stopped the next machine along, at most the conveyor's delay earlier.
 5. A wait is always linked to the neighbor while that neighbor has a stop that could explain it.
 6. The ranking has every fault once, worst first, and with the unexplained stops it adds up to the time that the last machine stood still.
+7. A fault that begins while its neighbor is already waiting with no cause found never gets more of that wait than it lasted.
 
 ## Other rules
 - A machine counts as running until its first row. The report notes one that has no rows, or is still stopped at the end.

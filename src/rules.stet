@@ -17,6 +17,7 @@ pub spec fn follow_the_rules(episodes: [Episode], line: [History]) -> Bool {
     and have_possible_causes(episodes, line)
     and are_linked_through_neighbors(episodes, line)
     and are_over_in_time(episodes, line)
+    and spare_late_faults(episodes)
     and are_in_order(episodes)
     and have_each_fault_once(episodes, line)
     and add_up(episodes, line)
@@ -131,6 +132,32 @@ spec fn delays_between(line: [History], from: Int, to: Int) -> Int {
     line[from + 1..to + 1].sum(history => history.upstream_delay)
   } else {
     line[to..from].sum(history => history.downstream_delay)
+  }
+}
+
+// Rule 7. If a machine is already waiting with no cause found when its neighbor's fault begins, the
+// fault gets no second of that wait from after its own end. Rule 3 leaves it none from before.
+spec fn spare_late_faults(episodes: [Episode]) -> Bool {
+  every unexplained in episodes {
+    every waiting in unexplained.effects {
+      every late in episodes {
+        if not unexplained.is_fault()
+            and waiting.machine == unexplained.origin.machine
+            and late.is_fault()
+            and late.origin.machine == waiting.neighbor()
+            and waiting.span.start <= late.cause.start {
+          late.only_takes_its_own_seconds(waiting.machine, unexplained.cause)
+        }
+      }
+    }
+  }
+}
+
+spec fn Episode.only_takes_its_own_seconds(self, machine: Int, wait: Stop) -> Bool {
+  every effect in @effects {
+    every second in wait.start..wait.end {
+      if effect.covers(machine, wait.state, second) { second < @cause.end }
+    }
   }
 }
 
