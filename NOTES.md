@@ -1,7 +1,6 @@
 # Notes
 
 ## Open questions about the spec
-- **Is the "effect" of a fault a second, or a whole wait?** Here it's a second, since that's what the spec assigns. If a machine is already empty when its neighbor jams, the seconds before the jam stay unexplained, and those from the jam on go to the jam. Otherwise a log that's a second out would hide an hour's fault. But a one-second fault during a long wait can be charged the conveyor's whole delay.
 - **Where do speeds come from?** The spec lists none, but a capacity can't become a delay, nor a stop become lost output, without one. So the line's file has to give each machine's rate.
 - **Who pays when two faults overlap?** The spec allows one fault for each second, so nothing is shared. A machine's own fault always keeps its seconds, and a wait goes to its neighbor's stops in the order they happened.
 - **Is waiting for a slower neighbor a stoppage?** A fast machine beside a slow one keeps running empty or backing up with no fault anywhere. If the log records those waits, they're unexplained, or go to a stop of the neighbor's that can still be felt. At the last machine they count as lost output.
@@ -12,7 +11,7 @@
 2. Running empty is only blamed on something upstream, and backing up only on something downstream.
 3. No second is blamed on a fault that started after it.
 4. Blame never skips a machine or outlasts a conveyor: a wait is only blamed on a fault that had stopped the next machine along, at most the conveyor's delay earlier.
-5. A wait is always linked to the neighbor while that neighbor has a stop that could explain it.
+5. A wait is always linked to the neighbor while that neighbor has a stop that could explain it. The one exception is a wait that has had a second with no cause found: the rest of it is linked only in seconds when the neighbor is itself stopped, by a fault or a wait of the same kind.
 6. The ranking has every fault once, worst first, and with the unexplained stops it adds up to the time that the last machine stood still.
 7. A fault that begins while its neighbor is already waiting with no cause found never gets more of that wait than it lasted.
 
@@ -24,6 +23,7 @@
 - Column names and states may be in any case, but machine names have to match exactly. Cells are trimmed, and other columns and blank rows are ignored. A column that's used can't be there twice. Files are UTF-8, separated by commas, semicolons, tabs or bars.
 - A rate is above 0, with at most three decimal places. A capacity or a delay is a whole number, and may be 0. A delay from a capacity is rounded up to a whole second.
 - If the waiting machine runs and then waits again, the neighbor's next stop is blamed first, if it has begun. The stop whose turn was interrupted then gets the rest of its length, while it can still be felt. A turn simply goes on after the waiting machine's own fault, or its wait of the other kind.
+- Once a wait has had a second with no cause, each linked second of it goes to the stop that the neighbor is in, and counts toward that stop's turn. The machine's next wait has the delay again. A change of state that's undone within the same second doesn't begin a new wait.
 - What's left of a wait goes to the longest stop that can be felt, and the latest in a tie. But if the machine has run, every earlier turn is over, and its next wait begins with a new stop, the stops before that one get no more.
 - The unexplained parts of one wait are one episode, which begins at the first of them. Episodes are numbered in the order that they began.
 - Faults that cost the same are ranked earliest first, and those that cost nothing are ranked too.

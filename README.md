@@ -72,6 +72,7 @@ It exits with 1 for a mistake in a file, 2 for a wrong command line or a file it
 - A stop can be felt across a conveyor from when it starts until the conveyor's *delay* after it ends. The delay is the time that the waiting machine takes to empty or fill the conveyor: the capacity divided by its rate.
 - If several stops can be felt, they're blamed in the order they happened, each for as long as it lasted, and the longest for what's left. So a stumble at the restart doesn't take the blame for the jam before it. This is an estimate, since the log doesn't say how full a conveyor was.
 - If none can be felt, the wait is *unexplained*, and so are the waits that it causes.
+- Once a wait has had a second with no cause found, the rest of it is linked only in seconds when the neighbor is itself stopped, by a fault or a wait of the same kind. Its other seconds stay unexplained, whatever the delay, until the waiting machine changes state. So a one-second fault in the middle of such a wait gets one second. Being linked to a neighbor's unexplained wait doesn't set this off.
 - The output lost is the time that the last machine stood still, at that machine's rate.
 
 ## What's proved, and what's tested
@@ -82,7 +83,8 @@ The proofs start from the rows that were read from the two files, and end at the
 - Running empty is only blamed on a fault upstream, and backing up only on one downstream.
 - No second is blamed on a fault that started after it. The wait that it's part of may have begun before the fault.
 - A wait is only blamed on a fault that had stopped the neighbor that it's waiting for, at most the conveyor's delay earlier. So nothing is blamed on a fault once it's over and the delays of the conveyors in between have passed.
-- A wait is only put down to no cause if the neighbor has no fault, and no wait of the same kind, that can still be felt.
+- A wait is only put down to no cause if the neighbor has no fault, and no wait of the same kind, that can still be felt. Once a wait has had such a second, the rest of it is linked in just the seconds when the neighbor has one going on.
+- A fault that begins while its neighbor is already waiting with no cause found never gets more of that wait than it lasted.
 - Episodes are in the order that they began. Each fault has one episode and one place in the ranking, which is in order of time lost, and earliest first in a tie.
 - In the ranking, the faults' time lost and the unexplained time add up to the total, which is the time that the last machine stood still. Each figure for items is that row's time at the last machine's rate, to the nearest tenth.
 - In the table by machine, each row adds up, and its own faults and its total are as the log has them.

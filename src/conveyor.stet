@@ -40,12 +40,23 @@ pub spec fn is_quiet(neighbor: [Span], delay: Int, second: Int) -> Bool {
   every span in neighbor { not span.is_felt(delay, second) }
 }
 
+// This second is in a wait that has already had a second with no cause.
+pub spec fn has_had_no_cause(wait: Stop, neighbor: [Span], delay: Int, second: Int) -> Bool {
+  second < wait.end and any earlier in wait.start..second { is_quiet(neighbor, delay, earlier) }
+}
+
 // The span is blamed on the neighbor wherever it can be, and only otherwise on `own`.
-spec fn Span.is_blamed_fairly(self, own: Origin, neighbor: [Span], delay: Int) -> Bool {
+spec fn Span.is_blamed_fairly(self, wait: Stop, own: Origin, neighbor: [Span], delay: Int) -> Bool {
   every second in @start..@end {
-    passes_on(neighbor, delay, second, @origin)
-      or (@origin == own and is_quiet(neighbor, delay, second))
+    allowed = if has_had_no_cause(wait, neighbor, delay, second) { 0 } else { delay }
+    passes_on(neighbor, allowed, second, @origin)
+      or (@origin == own and is_quiet(neighbor, allowed, second))
   }
+}
+
+// The delay that applies to this second of a machine's waits.
+pub spec fn allowed_delay(stops: [Stop], neighbor: [Span], delay: Int, second: Int) -> Int {
+  if any wait in stops { has_had_no_cause(wait, neighbor, delay, second) } { 0 } else { delay }
 }
 
 // The span's origin is the stop that it's a part of.
@@ -67,8 +78,9 @@ pub spec fn Span.is_linked(
 ) -> Bool {
   if @state == :fault { return @is_own(machine, stops) }
   every second in @start..@end {
-    passes_on(neighbor, delay, second, @origin)
-      or (@is_own(machine, stops) and is_quiet(neighbor, delay, second))
+    allowed = allowed_delay(stops, neighbor, delay, second)
+    passes_on(neighbor, allowed, second, @origin)
+      or (@is_own(machine, stops) and is_quiet(neighbor, allowed, second))
   }
 }
 
@@ -190,6 +202,9 @@ fn add_span(edit spans: List<Span>, span: Span) {
 }
 
 // Splits a wait among its causes. The seconds that have none get `own`, the wait itself.
+//
+// After such a second, something that isn't in the log may still be holding the machine up. So the
+// rest of the wait is allowed no delay, and is only linked while the neighbor is itself stopped.
 fn split_wait(
   wait: Stop,
   own: Origin,
@@ -205,21 +220,25 @@ fn split_wait(
     span.state == wait.state
       and wait.start <= span.start
       and span.end <= wait.end
-      and span.is_blamed_fairly(own, neighbor, delay)
+      and span.is_blamed_fairly(wait, own, neighbor, delay)
   }
 
   claim every state: State, second: Second {
     result.count(span => span.covers(state, second)) == Int(wait.covers(state, second))
   }
 
-  var spans = List<Span>(), now = wait.start
+  var spans = List<Span>(), now = wait.start, allowed = delay
   while now < wait.end {
+    invariant if now < wait.end {
+      allowed == if has_had_no_cause(wait, neighbor, delay, now) { 0 } else { delay }
+    }
+
     invariant spans.sum(span => span.end - span.start) == now - wait.start
     invariant every span in spans {
       span.state == wait.state
         and wait.start <= span.start
         and span.end <= now
-        and span.is_blamed_fairly(own, neighbor, delay)
+        and span.is_blamed_fairly(wait, own, neighbor, delay)
     }
 
     invariant every state: State, second: Second {
@@ -227,7 +246,8 @@ fn split_wait(
         == Int(wait.covers(state, second) and second < now)
     }
 
-    (cause, end) = turns.find_cause(neighbor, delay, now, wait.end)
+    (cause, end) = turns.find_cause(neighbor, allowed, now, wait.end)
+    if cause is none { allowed = 0 }
     add_span(edit spans, Span { state: wait.state, start: now, end, origin: cause else own })
     now = end
   }

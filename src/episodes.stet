@@ -233,6 +233,7 @@ fn gather(line: [History]) -> List<Episode> {
 
   proof links_stay_in_episodes(line, effects, found)
   proof episodes_are_over_in_time(line, found)
+  proof late_faults_are_spared(line, found)
   prove every machine, history in line {
     every index, stop in history.stops {
       if stop.state == :fault {

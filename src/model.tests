@@ -24,13 +24,20 @@ fn runs_of(row: Str, origins: [Origin?], wait: u8) -> List<Run> {
 }
 
 fn blame_waits(row: Str, wait: u8, take runs: List<Run>, delay: Int, edit origins: List<Origin?>) {
-  var has_run = false, began_afresh = 0
+  var has_run = false, began_afresh = 0, has_had_no_cause = false
   for now, letter in row.bytes {
     if letter == '.' { has_run = true }
-    if letter != wait { continue }
+    if letter != wait {
+      has_had_no_cause = false
+      continue
+    }
 
-    felt =
-      List.filled_by(runs.size, at => at).filter(at => runs[at].start <= now < runs[at].end + delay)
+    felt = List
+      .filled_by(runs.size, at => at)
+      .filter(at => runs[at].start <= now < runs[at].end + delay)
+      .filter(at => not has_had_no_cause or now < runs[at].end)
+    if felt.is_empty() { has_had_no_cause = true }
+
     fresh = felt.first_where(at => runs[at].seconds_blamed == 0)
     begun = felt.last_where(at => 0 < runs[at].seconds_blamed < runs[at].end - runs[at].start)
     in_turn = if has_run { fresh else begun } else { begun else fresh }

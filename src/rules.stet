@@ -70,10 +70,13 @@ spec fn Effect.is_linked(self, others: [Effect], line: [History]) -> Bool {
   if @machine >= line.size { return false }
   if @machine == @span.origin.machine {
     @span.is_own(@machine, line[@machine].stops)
-      and (@span.state == :fault
-        or every second in @span.start..@span.end { @has_no_cause(line, second) })
+      and (@span.state == :fault or every second in @span.start..@span.end {
+        @has_no_cause(line, @allowed_delay(line, second), second)
+      })
   } else {
-    every second in @span.start..@span.end { @follows_one_of(others, line, second) }
+    every second in @span.start..@span.end {
+      @follows_one_of(others, @allowed_delay(line, second), second)
+    }
   }
 }
 
@@ -82,35 +85,50 @@ spec fn Effect.neighbor(self) -> Int {
   if @span.state == :starved { @machine - 1 } else { @machine + 1 }
 }
 
+// The delay of the conveyor between this machine and that one.
+spec fn Effect.delay(self, line: [History]) -> Size {
+  if @machine >= line.size { return 0 }
+  history = line[@machine]
+  if @span.state == :starved { history.upstream_delay } else { history.downstream_delay }
+}
+
+// Rule 5's exception. Once a wait has had a second with no cause, the rest of it has no delay.
+spec fn Effect.allowed_delay(self, line: [History], second: Int) -> Size {
+  if @machine >= line.size { return 0 }
+  has_had_no_cause = any wait in line[@machine].stops {
+    second < wait.end
+      and any earlier in wait.start..second { @has_no_cause(line, @delay(line), earlier) }
+  }
+
+  if has_had_no_cause { 0 } else { @delay(line) }
+}
+
 // Whether this wait could, at this second, be feeling such a stop of its neighbor's.
 spec fn Effect.could_feel(
   self,
-  line: [History],
+  delay: Int,
   second: Int,
   state: State,
   start: Int,
   end: Int,
 ) -> Bool {
-  if @machine >= line.size { return false }
-  history = line[@machine]
-  delay = if @span.state == :starved { history.upstream_delay } else { history.downstream_delay }
   (state == :fault or state == @span.state) and start <= second < end + delay
 }
 
-// Rule 4. The same origin had stopped the next machine along, at most the conveyor's delay earlier.
-spec fn Effect.follows_one_of(self, others: [Effect], line: [History], second: Int) -> Bool {
+// Rule 4. The same origin had stopped the next machine along, at most `delay` earlier.
+spec fn Effect.follows_one_of(self, others: [Effect], delay: Int, second: Int) -> Bool {
   any other in others {
     other.machine == @neighbor()
       and other.span.origin == @span.origin
-      and @could_feel(line, second, other.span.state, other.span.start, other.span.end)
+      and @could_feel(delay, second, other.span.state, other.span.start, other.span.end)
   }
 }
 
 // Rule 5. The log has no stop of the neighbor's that could explain this second.
-spec fn Effect.has_no_cause(self, line: [History], second: Int) -> Bool {
+spec fn Effect.has_no_cause(self, line: [History], delay: Int, second: Int) -> Bool {
   if 0 <= @neighbor() < line.size {
     every stop in line[@neighbor()].stops {
-      not @could_feel(line, second, stop.state, stop.start, stop.end)
+      not @could_feel(delay, second, stop.state, stop.start, stop.end)
     }
   }
 }

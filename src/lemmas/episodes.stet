@@ -38,6 +38,65 @@ proof fn stop_is_felt_as_span(
   if stop.start <= second { span_covers(spans, stops, stop, min(second, stop.end - 1)) }
 }
 
+proof fn stop_covers(spans: [Span], stops: [Stop], span: Span, second: Second) {
+  require tracing.accounts_for(spans, stops, span.state), spans.has(span)
+  require span.start <= second < span.end
+  claim any stop in stops { stop.covers(span.state, second) }
+}
+
+// The neighbor's spans can be felt in just the seconds that its stops can.
+proof fn quiet_means_no_cause(
+  line: [History],
+  spans: [Span],
+  effect: Effect,
+  delay: Size,
+  second: Int,
+) {
+  require 0 <= effect.neighbor() < line.size
+  require every state: State {
+    tracing.accounts_for(spans, line[effect.neighbor()].stops, state)
+  }
+
+  claim conveyor.is_quiet(tracing.felt_by(spans, effect.span.state), delay, second)
+    == effect.has_no_cause(line, delay, second)
+
+  stops = line[effect.neighbor()].stops
+  wait = effect.span.state
+  if conveyor.is_quiet(tracing.felt_by(spans, wait), delay, second) {
+    prove every stop in stops {
+      if stop.state == :fault or stop.state == wait {
+        not (stop.start <= second < stop.end + delay)
+      }
+    } by {
+      stop_is_felt_as_span(spans, stops, stop, wait, delay, second)
+    }
+  } else if tracing.felt_by(spans, wait).first_where(it => it.is_felt(delay, second))
+      is some(span) {
+    stop_covers(spans, stops, span, min(second, span.end - 1))
+  }
+}
+
+proof fn delays_agree(line: [History], spans: [Span], effect: Effect, second: Int) {
+  require effect.machine < line.size, 0 <= effect.neighbor() < line.size
+  require every state: State {
+    tracing.accounts_for(spans, line[effect.neighbor()].stops, state)
+  }
+
+  claim effect.allowed_delay(line, second) == conveyor.allowed_delay(
+    line[effect.machine].stops,
+    tracing.felt_by(spans, effect.span.state),
+    effect.delay(line),
+    second,
+  )
+
+  prove every earlier: Int {
+    conveyor.is_quiet(tracing.felt_by(spans, effect.span.state), effect.delay(line), earlier)
+      == effect.has_no_cause(line, effect.delay(line), earlier)
+  } by {
+    quiet_means_no_cause(line, spans, effect, effect.delay(line), earlier)
+  }
+}
+
 proof fn effect_is_linked(
   line: [History],
   traced: [List<Span>],
@@ -66,34 +125,35 @@ proof fn effect_is_linked(
   Effect { machine, span } = effect
   neighbor = effect.neighbor()
   if span.state != :fault and 0 <= neighbor < line.size {
-    history = line[machine]
-    delay = if span.state == :starved { history.upstream_delay } else { history.downstream_delay }
+    stops = line[machine].stops
+    delay = effect.delay(line)
     felt = tracing.felt_by(traced[neighbor], span.state)
     prove tracing.are_linked(line, machine, span.state, traced[machine], felt)
-    prove span.is_linked(machine, history.stops, felt, delay)
+    prove span.is_linked(machine, stops, felt, delay)
+
+    prove every second in span.start..span.end {
+      conveyor.allowed_delay(stops, felt, delay, second) == effect.allowed_delay(line, second)
+    } by {
+      delays_agree(line, traced[neighbor], effect, second)
+    }
 
     if span.origin.machine == machine {
-      prove every second in span.start..span.end { effect.has_no_cause(line, second) } by {
-        prove every stop in line[neighbor].stops {
-          if stop.state == :fault or stop.state == span.state {
-            not (stop.start <= second < stop.end + delay)
-          }
-        } by {
-          stop_is_felt_as_span(
-            traced[neighbor],
-            line[neighbor].stops,
-            stop,
-            span.state,
-            delay,
-            second,
-          )
-        }
+      prove every second in span.start..span.end {
+        effect.has_no_cause(line, effect.allowed_delay(line, second), second)
+      } by {
+        quiet_means_no_cause(
+          line,
+          traced[neighbor],
+          effect,
+          effect.allowed_delay(line, second),
+          second,
+        )
       }
     } else {
       prove every second in span.start..span.end {
-        effect.follows_one_of(effects, line, second)
+        effect.follows_one_of(effects, effect.allowed_delay(line, second), second)
       } by {
-        prove conveyor.passes_on(felt, delay, second, span.origin)
+        prove conveyor.passes_on(felt, effect.allowed_delay(line, second), second, span.origin)
       }
     }
   }
@@ -118,7 +178,13 @@ proof fn effect_is_over_in_time(line: [History], episode: Episode, effect: Effec
     last = effect.span.end - 1
     if episode.effects.first_where(
       other => other.machine == effect.neighbor()
-        and effect.could_feel(line, last, other.span.state, other.span.start, other.span.end)
+        and effect.could_feel(
+          effect.delay(line),
+          last,
+          other.span.state,
+          other.span.start,
+          other.span.end,
+        )
     ) is some(nearer) {
       effect_is_over_in_time(line, episode, nearer)
     }
@@ -136,6 +202,59 @@ proof fn episodes_are_over_in_time(line: [History], episodes: [Episode]) {
     }
   } by {
     effect_is_over_in_time(line, episode, effect)
+  }
+}
+
+// By the time that the fault begins, the wait has no delay left. So each second of it that the
+// fault gets follows a second of the fault itself.
+proof fn late_fault_is_spared(
+  line: [History],
+  unexplained: Episode,
+  waiting: Effect,
+  late: Episode,
+) {
+  require is_in_order(line)
+  require have_possible_causes([unexplained], line), have_possible_causes([late], line)
+  require unexplained.effects.has(waiting), waiting.is_linked(unexplained.effects, line)
+  require every effect in late.effects { effect.is_linked(late.effects, line) }
+  require not unexplained.is_fault(), waiting.machine == unexplained.origin.machine
+  require late.origin.machine == waiting.neighbor(), waiting.span.start <= late.cause.start
+  claim late.only_takes_its_own_seconds(waiting.machine, unexplained.cause)
+
+  wait = unexplained.cause
+  first = waiting.span.start
+  prove waiting.has_no_cause(line, waiting.allowed_delay(line, first), first)
+  prove any earlier in wait.start..first + 1 {
+    waiting.has_no_cause(line, waiting.delay(line), earlier)
+  }
+
+  prove every effect in late.effects {
+    every second in first + 1..wait.end {
+      if effect.covers(waiting.machine, wait.state, second) {
+        effect.allowed_delay(line, second) == 0
+      }
+    }
+  }
+}
+
+proof fn late_faults_are_spared(line: [History], episodes: [Episode]) {
+  require is_in_order(line)
+  require have_possible_causes(episodes, line), are_linked_through_neighbors(episodes, line)
+  claim spare_late_faults(episodes)
+
+  prove every unexplained in episodes {
+    every waiting in unexplained.effects {
+      every late in episodes {
+        if not unexplained.is_fault()
+            and waiting.machine == unexplained.origin.machine
+            and late.origin.machine == waiting.neighbor()
+            and waiting.span.start <= late.cause.start {
+          late.only_takes_its_own_seconds(waiting.machine, unexplained.cause)
+        }
+      }
+    }
+  } by {
+    late_fault_is_spared(line, unexplained, waiting, late)
   }
 }
 

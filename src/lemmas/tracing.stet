@@ -15,7 +15,7 @@ proof fn origins_pass_on(
   neighbor: [Span],
   delay: Int,
 ) {
-  require 0 <= machine < line.size, wait != :fault
+  require 0 <= machine < line.size, wait != :fault, delay >= 0
   require neighbor.is_empty()
     or is_followed(line, if wait == :starved { machine - 1 } else { machine + 1 }, neighbor, wait)
   require every span in spans {
