@@ -34,6 +34,33 @@ test "a second belongs to the last change in it" {
   expect stops_of_a(["05,a,fault", "10.1,a,running", "10.9,a,fault"], "20") == ["5-20 fault"]
 }
 
+test "of two rows with the same time, the lower happened first if the log is newest first" {
+  expect stops_of_a(["40,a,running", "10,a,running", "10,a,fault"]) == []
+  expect stops_of_a(["40,a,running", "10,a,fault", "10,a,running"]) == ["10-40 fault"]
+  expect read_log(["40,a,running", "40,a,fault", "10,a,running"]).machines[0]
+    == MachineLog { stops: [], has_rows: true, is_still_stopped: false }
+}
+
+test "whether a log is newest first goes by the whole file, with its fractions and offsets" {
+  // Only b's row, a fraction or an offset makes these newest first.
+  expect stops_of_a(["10,a,starved", "10,a,fault", "05,b,running"], "20") == ["10-20 starved"]
+  expect stops_of_a(["10.2,a,starved", "10.2,a,fault", "10.1,a,blocked"], "20") == ["10-20 starved"]
+  expect stops_of_a(["10Z,a,starved", "10Z,a,fault", "15+00:01,b,running"], "20Z")
+    == ["10-20 starved"]
+
+  // And these aren't.
+  expect stops_of_a(["10,a,starved", "10,a,fault"], "20") == ["10-20 fault"]
+  expect stops_of_a(["10,a,starved", "10,a,fault", "15,b,running", "05,a,running"], "20")
+    == ["10-20 fault"]
+  expect stops_of_a(["10,a,starved", "10,a,fault", "05.1,b,running", "05.2,b,running"], "20")
+    == ["10-20 fault"]
+}
+
+test "a mistake in a log that's newest first has the file's own line number" {
+  expect mistake_in(["40,a,running", "30,c,fault", "20,a,fault", "10,a,idle"])
+    == "3: the line has no machine \"c\""
+}
+
 test "a stop that never ends lasts as long as the log" {
   expect stops_of_a(["10,a,fault", "40,b,running"]) == ["10-40 fault"]
   expect stops_of_a(["10,a,fault", "40,b,running"], "50") == ["10-50 fault"]
