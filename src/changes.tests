@@ -115,19 +115,27 @@ test "the stops cover each second that the log has the machine stopped, once" (
 type HalfSecond = Int where 0 <= it < 12
 type Reason = unstated | jam | door
 
+fn seconds_at(half: HalfSecond) -> Text { "0{half / 2}.{half % 2 * 5}" }
+
 test "the stops and their reasons agree with a model, whatever the order of the rows" (
+  top: HalfSecond,
   rows: List<(HalfSecond, State?, Reason)>,
 ) {
   lines = rows.map(((half, state, reason)) => {
     written = if reason == :unstated { "" } else { reason.name }
-    "0{half / 2}.{half % 2 * 5},a,{state?.name else "running"},{written}"
+    "{seconds_at(half)},a,{state?.name else "running"},{written}"
   })
+
+  // The file's top row is about b.
+  times = [top] + rows.map(row => row.0)
+  is_newest_first = times.reversed().is_sorted() and top > times[times.size - 1]
+  as_read = if is_newest_first { rows.reversed() } else { rows }
 
   var expected = List<Stop>(), logged: State? = none, cause = ""
   for now in 0..6 {
     was = (logged, cause)
     for half in now * 2..now * 2 + 2 {
-      for (_, state, reason) in rows.filter(row => row.0 == half) {
+      for (_, state, reason) in as_read.filter(row => row.0 == half) {
         logged = state
         if state != :fault { cause = "" } else if reason != :unstated { cause = reason.name }
       }
@@ -141,7 +149,7 @@ test "the stops and their reasons agree with a model, whatever the order of the 
     }
   }
 
-  log = read_log(["00,b,running"] + lines.map(line => line[..]), "06")
+  log = read_log(["{seconds_at(top)},b,running"] + lines.map(line => line[..]), "06")
   expect log.machines[0]
     == MachineLog { stops: expected, has_rows: rows.size > 0, is_still_stopped: logged is not none }
 }

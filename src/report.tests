@@ -182,3 +182,40 @@ test "the report on two files is the model's, whatever the rates and conveyors" 
   printed = text.lines().filter(row => not row.is_blank()).map(row => row.words().list().join(" "))
   expect printed == model_report(line)
 }
+
+// `time` is in halves of a second, and `hours_ahead` is the offset that it's written with.
+data Entry { time: Int, hours_ahead: Int, machine: Int, letter: u8, reason: Text = "" }
+
+// Returns a log of three machines in time order. Many of its rows have the same time.
+fn random_entries(edit rng: random.Rng) -> List<Entry> {
+  var time = 0
+  List.filled_by(2 + rng.below(30), _ => {
+    time += rng.below(2) * rng.below(4)
+    Entry {
+      time,
+      hours_ahead: rng.below(2),
+      machine: rng.below(3),
+      letter: ".fffsb"[rng.below(6)],
+      reason: rng.choice(["", "", "jam", "door"]) else panic("there's a choice"),
+    }
+  })
+}
+
+fn report_on(entries: [Entry]) -> Text {
+  line = layout.parse("machine,rate,capacity\nm0,60,3\nm1,60,5\nm2,60\n")
+  rows = entries.map(entry => {
+    Entry { time, hours_ahead, machine, letter, reason } = entry
+    clock = "0{8 + hours_ahead}:00:{(time / 2).zero_pad(2)}.{time % 2 * 5}+0{hours_ahead}:00"
+    "2027-01-06 {clock},m{machine},{state_name(letter)},{reason}\n"
+  })
+
+  write(line, changes.parse("time,machine,state,reason\n{rows.join("")}", line))
+}
+
+test "a log in time order gives the same report upside down" (seed: u64) {
+  var rng = random.new(seed)
+  entries = random_entries(edit rng)
+  if entries[0].time < entries[entries.size - 1].time {
+    expect report_on(entries.reversed()) == report_on(entries)
+  }
+}
