@@ -53,7 +53,7 @@ prints
 | `capacity` | how many items fit on the conveyor after it. The last machine needs none |
 | `delay` (optional) | that conveyor's delay in seconds, if you've measured it. It replaces the one worked out from the capacity |
 
-**CHANGES** has a row for each state change, in any order. But if a machine has two rows with the same time, the one that happened first has to come first.
+**CHANGES** has a row for each state change, in any order. Of rows with the same time, the upper happened first, unless the log is *newest first*: no row's time is later than that of the row above it, and the first row's is later than the last row's. That goes by the whole file, fractions of a second included. Such a log is read from the bottom up, though messages still give the file's own line numbers.
 
 | Column | Holds |
 |-|-|
@@ -90,7 +90,7 @@ The proofs start from the rows that were read from the two files, and end at the
 - In the table by machine, each row adds up, and its own faults and its total are as the log has them.
 
 These are only tested:
-- The command line, and reading the files into rows: CSV, times, numbers and states, which machine a row is about, that a measured delay replaces the capacity, and which files are refused.
+- The command line, and reading the files into rows: CSV, times, numbers and states, which machine a row is about, whether the log is newest first, that a measured delay replaces the capacity, and which files are refused. Generated logs in time order give the same report upside down.
 - A fault's reason, and whether a repeated state continues a stop or starts a new one. Both are compared with a model.
 - Which stop is blamed when several can be felt, which can decide the ranking. That's compared with a second-by-second model, and generated cases check that a short stop doesn't take a long one's loss.
 - The rest of the report: its heading and notes, the episodes' text, the ranking's columns other than the two losses, lining up the tables, and printing. Whole reports on generated lines are compared with a model's.

@@ -34,7 +34,7 @@ fn read_change(row: Row) -> Change {
   Change { time, state, reason: if state == :fault { row.cell("reason") } else { "" } }
 }
 
-// Returns each machine's changes, in the file's order.
+// Returns each machine's changes in the file's order, or from the bottom up if it's newest first.
 fn read_changes(text: Str, layout: Layout) -> List<List<Change>> {
   claim if succeeds { result.size == layout.machines.size }
 
@@ -42,10 +42,16 @@ fn read_changes(text: Str, layout: Layout) -> List<List<Change>> {
   for position, machine in layout.machines { positions[machine.name] = position }
 
   var by_machine = List.filled(layout.machines.size, List<Change>()), previous: Time? = none
+  var has_risen = false, has_fallen = false
   sheet.each_row(text, ["time", "machine", "state"], ["reason"], row => {
     change = read_change(row)
-    if previous is some(time) and not time.is_comparable_with(change.time) {
-      fail row.mistake("either every time has a UTC offset, or none does")
+    if previous is some(time) {
+      if not time.is_comparable_with(change.time) {
+        fail row.mistake("either every time has a UTC offset, or none does")
+      }
+
+      if change.time.moment > time.moment { has_risen = true }
+      if change.time.moment < time.moment { has_fallen = true }
     }
 
     name = row.cell("machine")
@@ -54,10 +60,15 @@ fn read_changes(text: Str, layout: Layout) -> List<List<Change>> {
     by_machine[position].push(change)
   })
 
+  is_newest_first = has_fallen and not has_risen
+  if is_newest_first {
+    for edit changes in by_machine { changes.reverse() }
+  }
+
   by_machine
 }
 
-// Of two changes with the same time, the one that's later in the file comes after the other.
+// Of two changes with the same time, the one that's later in the list comes after the other.
 spec fn comes_before(changes: [Change], one: Int, other: Int) -> Bool {
   0 <= one < changes.size
     and 0 <= other < changes.size
@@ -149,7 +160,7 @@ fn stops_of(changes: [Change], log_end: Second) -> List<Stop> {
   stops
 }
 
-// Of several with the same time, this is the last in the file.
+// Of several with the same time, this is the last in the list.
 fn last_of(changes: [Change]) -> read Change? {
   claim (result is none) == changes.is_empty()
   claim if result is some(last) {
