@@ -28,6 +28,19 @@ test "a repeated state is one stop, unless it's a fault with a new reason" {
     == ["10-20 fault jam", "25-30 fault"]
 }
 
+test "a fault that began with no reason takes the first that's entered, however briefly" {
+  expect stops_of_a(["10,a,fault", "20,a,fault,jam", "20,a,running"]) == ["10-20 fault jam"]
+  expect stops_of_a(["10,a,fault", "15,b,fault,door", "20,a,fault,jam"]) == ["10-20 fault jam"]
+  expect stops_of_a(["10,a,fault", "20,a,fault,jam", "20,a,fault,door"], "30")
+    == ["10-20 fault jam", "20-30 fault door"]
+}
+
+test "a fault takes no reason from a row of another state, or from beyond one" {
+  between = each("running", "starved,x", "blocked,x")
+  expect stops_of_a(["10,a,fault", "20,a,{between}", "20,a,fault,jam"], "30")
+    == ["10-20 fault", "20-30 fault jam"]
+}
+
 test "a second belongs to the last change in it" {
   expect stops_of_a(["10,a,fault", "10,a,starved"], "20") == ["10-20 starved"]
   expect stops_of_a(["10.9,a,fault", "10.1,a,starved"], "20") == ["10-20 fault"]
