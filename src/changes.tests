@@ -128,6 +128,10 @@ test "the stops cover each second that the log has the machine stopped, once" (
 type HalfSecond = Int where 0 <= it < 12
 type Reason = unstated | jam | door
 
+fn Reason.written(self) -> Text {
+  if self == :unstated { "" } else { @name }
+}
+
 fn seconds_at(half: HalfSecond) -> Text { "0{half / 2}.{half % 2 * 5}" }
 
 test "the stops and their reasons agree with a model, whatever the order of the rows" (
@@ -135,8 +139,7 @@ test "the stops and their reasons agree with a model, whatever the order of the 
   rows: List<(HalfSecond, State?, Reason)>,
 ) {
   lines = rows.map(((half, state, reason)) => {
-    written = if reason == :unstated { "" } else { reason.name }
-    "{seconds_at(half)},a,{state?.name else "running"},{written}"
+    "{seconds_at(half)},a,{state?.name else "running"},{reason.written()}"
   })
 
   // The file's top row is about b.
@@ -144,18 +147,33 @@ test "the stops and their reasons agree with a model, whatever the order of the 
   is_newest_first = times.reversed().is_sorted() and top > times[times.size - 1]
   as_read = if is_newest_first { rows.reversed() } else { rows }
 
-  var expected = List<Stop>(), logged: State? = none, cause = ""
-  for now in 0..6 {
-    was = (logged, cause)
-    for half in now * 2..now * 2 + 2 {
-      for (_, state, reason) in as_read.filter(row => row.0 == half) {
-        logged = state
-        if state != :fault { cause = "" } else if reason != :unstated { cause = reason.name }
+  // Each fault's reason, and each second's state with the number of faults that had begun by then.
+  var reasons = List<Reason>(), seconds = List<(State?, Int)>(), logged: State? = none
+  for half in 0..12 {
+    for (_, state, reason) in as_read.filter(row => row.0 == half) {
+      if state == :fault {
+        if logged != :fault {
+          reasons.push(reason)
+        } else if reasons.last() == :unstated {
+          reasons[reasons.size - 1] = reason
+        } else if reason != :unstated {
+          reasons.push(reason)
+        }
       }
+
+      logged = state
     }
 
-    state = logged else continue
-    if was == (logged, cause) {
+    if half % 2 == 1 { seconds.push((logged, reasons.size)) }
+  }
+
+  var expected = List<Stop>()
+  for now, (stopped, faults) in seconds {
+    state = stopped else continue
+    cause = if state == :fault { reasons[faults - 1].written() } else { "" }
+    if expected.last() is some(last)
+        and (last.end, last.state) == (now, state)
+        and last.reason == cause {
       expected[expected.size - 1].end += 1
     } else {
       expected.push(Stop { state, start: now, end: now + 1, reason: cause })

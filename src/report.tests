@@ -219,3 +219,30 @@ test "a log in time order gives the same report upside down" (seed: u64) {
     expect report_on(entries.reversed()) == report_on(entries)
   }
 }
+
+// Moves the reason from each fault's first row to a new row, at any later point in that fault.
+fn with_late_reasons(take entries: List<Entry>, edit rng: random.Rng) -> List<Entry> {
+  for at in reverse 0..entries.size {
+    first = entries[at]
+    before = entries[..at].last_where(it => it.machine == first.machine)
+    if first.letter != 'f' or before?.letter == 'f' { continue }
+
+    rest = entries[at + 1..]
+    room = rest.find_where(
+      it => it.machine == first.machine and (it.letter != 'f' or not it.reason.is_empty())
+    ) else rest.size
+    place = at + 1 + rng.below(room + 1)
+    earliest = entries[place - 1].time
+    latest = entries.get(place)?.time else earliest
+    entries.insert(place, Entry { ..first, time: earliest + rng.below(latest - earliest + 1) })
+    entries[at].reason = ""
+  }
+
+  entries
+}
+
+test "the report is the same whenever in a fault its reason is entered" (seed: u64) {
+  var rng = random.new(seed)
+  entries = random_entries(edit rng)
+  expect report_on(with_late_reasons(entries, edit rng)) == report_on(entries)
+}
