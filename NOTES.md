@@ -15,11 +15,12 @@
 6. The ranking has every fault once, worst first, and with the unexplained stops it adds up to the time that the last machine stood still.
 7. A fault that begins while its neighbor is already waiting with no cause found never gets more of that wait than it lasted.
 8. A log in time order, with at least two different times, gives the same report when its rows are turned upside down.
+9. The report is the same whether a fault's reason is on its first row or is entered later in that fault.
 
 ## Other rules
 - A machine counts as running until its first row. The report notes one that has no rows, or is still stopped at the end.
 - Fractions of a second only order the rows, to the microsecond. Each second has the state of the machine's last change in it, so a stop that starts and ends within one second is dropped. Times that differ by less than a microsecond count as the same, also in deciding whether a log is newest first.
-- A row that repeats a machine's state continues its stop. A fault with a different reason is a new fault, but one with no reason continues the fault before it. Other states' reasons are ignored.
+- A row that repeats a machine's state continues its stop. A fault row with no reason continues the fault before it, so a fault that directly follows another begins at the row that gives its reason. Other states' reasons are ignored.
 - A log can't mix times with and without offsets, and `--end` has to match it and can't be before its last change. Times are printed with the offset of the earliest change, and with dates only if the log crosses midnight. One that this offset takes past the year 9999 is printed as that year's last second.
 - Column names and states may be in any case, but machine names have to match exactly. Cells are trimmed, and other columns and blank rows are ignored. A column that's used can't be there twice. Files are UTF-8, separated by commas, semicolons, tabs or bars.
 - A rate is above 0, with at most three decimal places. A capacity or a delay is a whole number, and may be 0. A delay from a capacity is rounded up to a whole second.

@@ -62,6 +62,8 @@ prints
 | `state` | `running`, `fault` (stopped for a reason of its own, even a planned one), `starved` (ran empty) or `blocked` (nowhere to unload) |
 | `reason` (optional) | what the fault was |
 
+A fault that began with no reason takes the first reason in that machine's following fault rows, before any row of another state. That row counts even if it lasts no time, as when the reason is entered at the restart or is the log's last row. A different reason after that begins a new fault.
+
 The log ends at its last change. If a machine is still stopped then, say when the shift ended, as in `--end "2027-01-06 14:00:00"`.
 
 It exits with 1 for a mistake in a file, 2 for a wrong command line or a file it can't read, and 3 if it couldn't write the report.
@@ -91,7 +93,7 @@ The proofs start from the rows that were read from the two files, and end at the
 
 These are only tested:
 - The command line, and reading the files into rows: CSV, times, numbers and states, which machine a row is about, whether the log is newest first, that a measured delay replaces the capacity, and which files are refused. Generated logs in time order give the same report upside down.
-- A fault's reason, and whether a repeated state continues a stop or starts a new one. Both are compared with a model.
+- A fault's reason, and whether a repeated state continues a stop or starts a new one. Both are compared with a model, and generated logs give the same report when their reasons are entered late.
 - Which stop is blamed when several can be felt, which can decide the ranking. That's compared with a second-by-second model, and generated cases check that a short stop doesn't take a long one's loss.
 - The rest of the report: its heading and notes, the episodes' text, the ranking's columns other than the two losses, lining up the tables, and printing. Whole reports on generated lines are compared with a model's.
 - That the method fits a real line. On simulated lines whose items really move, each jam that overlaps no other gets just the time that it cost. Their conveyors start full, and their machines all have one speed, or get slower toward one end. Overlapping jams are only tried at one speed. Each one's cost is checked on a line of two machines, and otherwise only their total.

@@ -128,6 +128,16 @@ fn add_stop(edit stops: List<Stop>, stop: Stop) {
   stops.push(stop)
 }
 
+// The first reason that these changes give before the machine leaves its fault, if there is one.
+fn first_reason(changes: [Change], order: [Int]) -> Str {
+  for at in order {
+    if changes[at].state != :fault { break }
+    if not changes[at].reason.is_empty() { return changes[at].reason }
+  }
+
+  ""
+}
+
 // Each change holds until the next one, and the last until the log ends.
 fn stops_of(changes: [Change], log_end: Second) -> List<Stop> {
   proved require every change in changes { change.time.second() <= log_end }
@@ -143,9 +153,13 @@ fn stops_of(changes: [Change], log_end: Second) -> List<Stop> {
     // The stops are complete up to this change.
     invariant are_as_logged(stops, changes, second_at(changes, order, place, log_end))
 
-    // A fault that's repeated without its reason is still the same fault.
+    // A fault's reason may be entered late, and needn't be repeated.
     change = changes[at]
-    if change.state != :fault or not change.reason.is_empty() { reason = change.reason }
+    if change.state != :fault or not change.reason.is_empty() {
+      reason = change.reason
+    } else if place == 0 or changes[order[place - 1]].state != :fault {
+      reason = first_reason(changes, order[place..])
+    }
 
     start = change.time.second()
     end = if place + 1 < order.size { changes[order[place + 1]].time.second() } else { log_end }
