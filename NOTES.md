@@ -1,10 +1,7 @@
 # Notes
 
 ## Open questions about the spec
-- **Where do speeds come from?** The spec lists none, but a capacity can't become a delay, nor a stop become lost output, without one. So the line's file has to give each machine's rate.
-- **Who pays when two faults overlap?** The spec allows one fault for each second, so nothing is shared. A machine's own fault always keeps its seconds, and a wait goes to its neighbor's stops in the order they happened.
-- **Is waiting for a slower neighbor a stoppage?** A fast machine beside a slow one keeps running empty or backing up with no fault anywhere. If the log records those waits, they're unexplained, or go to a stop of the neighbor's that can still be felt. At the last machine they count as lost output.
-- **Should a doubtful log be refused?** One that crosses a clock change without offsets is read as written, and can give a wrong report. REVIEWS.md has this and other cases to decide.
+None.
 
 ## Rules that must always hold
 1. Every second that a machine stood still is counted exactly once, for one original fault or as unexplained. No second of running is counted.
@@ -19,7 +16,7 @@
 
 ## Other rules
 - A machine counts as running until its first row. The report notes one that has no rows, or is still stopped at the end.
-- Fractions of a second only order the rows, to the microsecond. Each second has the state of the machine's last change in it, so a stop that starts and ends within one second is dropped. Times that differ by less than a microsecond count as the same, also in deciding whether a log is newest first.
+- Fractions of a second only order the rows, to the microsecond. Times in the same microsecond count as the same, also in deciding whether a log is newest first.
 - A row that repeats a machine's state continues its stop. A fault row with no reason continues the fault before it, so a fault that directly follows another begins at the row that gives its reason. Other states' reasons are ignored.
 - A log can't mix times with and without offsets, and `--end` has to match it and can't be before its last change. Times are printed with the offset of the earliest change, and with dates only if the log crosses midnight. One that this offset takes past the year 9999 is printed as that year's last second.
 - Column names and states may be in any case, but machine names have to match exactly. Cells are trimmed, and other columns and blank rows are ignored. A column that's used can't be there twice. Files are UTF-8, separated by commas, semicolons, tabs or bars.

@@ -49,7 +49,7 @@ prints
 | Column | Holds |
 |-|-|
 | `machine` | its name |
-| `rate` | its speed in items per minute. Count the same item all along the line: bottles, say, even at the case packer |
+| `rate` | its speed in items per minute, which every machine needs. Count the same item all along the line: bottles, say, even at the case packer |
 | `capacity` | how many items fit on the conveyor after it. The last machine needs none |
 | `delay` (optional) | that conveyor's delay in seconds, if you've measured it. It replaces the one worked out from the capacity |
 
@@ -76,6 +76,15 @@ It exits with 1 for a mistake in a file, 2 for a wrong command line or a file it
 - If none can be felt, the wait is *unexplained*, and so are the waits that it causes.
 - Once a wait has had a second with no cause found, the rest of it is linked only in seconds when the neighbor is itself stopped, by a fault or a wait of the same kind. Its other seconds stay unexplained, whatever the delay, until the waiting machine changes state. So a one-second fault in the middle of such a wait gets one second. Being linked to a neighbor's unexplained wait doesn't set this off.
 - The output lost is the time that the last machine stood still, at that machine's rate.
+
+## Limits
+- Blame is given to seconds, and not to whole waits. So a wait's later seconds can go to a fault that began during it.
+- Overlapping faults share no seconds. A machine's own fault keeps its seconds, and each second of a wait goes to just one stop.
+- Loss is at the last machine's rate even if another machine is slower, and includes any logged waits for a slower neighbor.
+- A stop that a conveyor absorbed keeps its turn. If a wait begins while it can still be felt, it's blamed first, for up to its own length.
+- Each second has the state of the machine's last change in it. So a stop that starts and ends within one second is dropped, and can't explain a wait.
+- A clock change in a log without offsets isn't noticed. The times are read as written.
+- A quoted cell may span lines. So two ditto marks (`"`) make one cell of the rows between them.
 
 ## What's proved, and what's tested
 The proofs start from the rows that were read from the two files, and end at the episodes and the cells of the report's two tables. src/rules.stet states the rules about episodes. For any files that are accepted, these are proved:
