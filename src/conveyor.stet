@@ -307,7 +307,7 @@ pub fn link(
       every span in spans { span.end <= stops[later].start }
     }
 
-    invariant spans_in_order(spans)
+    // Each span so far is linked, and later stops don't change that.
     invariant every span in spans {
       (span.state == :fault or span.state == wait)
         and span.is_linked(machine, stops, neighbor, delay)

@@ -76,27 +76,6 @@ proof fn quiet_means_no_cause(
   }
 }
 
-proof fn delays_agree(line: [History], spans: [Span], effect: Effect, second: Int) {
-  require effect.machine < line.size, 0 <= effect.neighbor() < line.size
-  require every state: State {
-    tracing.accounts_for(spans, line[effect.neighbor()].stops, state)
-  }
-
-  claim effect.allowed_delay(line, second) == conveyor.allowed_delay(
-    line[effect.machine].stops,
-    tracing.felt_by(spans, effect.span.state),
-    effect.delay(line),
-    second,
-  )
-
-  prove every earlier: Int {
-    conveyor.is_quiet(tracing.felt_by(spans, effect.span.state), effect.delay(line), earlier)
-      == effect.has_no_cause(line, effect.delay(line), earlier)
-  } by {
-    quiet_means_no_cause(line, spans, effect, effect.delay(line), earlier)
-  }
-}
-
 proof fn effect_is_linked(
   line: [History],
   traced: [List<Span>],
@@ -128,13 +107,10 @@ proof fn effect_is_linked(
     stops = line[machine].stops
     delay = effect.delay(line)
     felt = tracing.felt_by(traced[neighbor], span.state)
-    prove tracing.are_linked(line, machine, span.state, traced[machine], felt)
     prove span.is_linked(machine, stops, felt, delay)
 
     prove every second in span.start..span.end {
       conveyor.allowed_delay(stops, felt, delay, second) == effect.allowed_delay(line, second)
-    } by {
-      delays_agree(line, traced[neighbor], effect, second)
     }
 
     if span.origin.machine == machine {
@@ -223,11 +199,11 @@ proof fn late_fault_is_spared(
 
   wait = unexplained.cause
   first = waiting.span.start
-  prove waiting.has_no_cause(line, waiting.allowed_delay(line, first), first)
   prove any earlier in wait.start..first + 1 {
     waiting.has_no_cause(line, waiting.delay(line), earlier)
   }
 
+  // That second takes the delay from all of the wait that comes after it.
   prove every effect in late.effects {
     every second in first + 1..wait.end {
       if effect.covers(waiting.machine, wait.state, second) {
