@@ -9,10 +9,12 @@ None.
 3. No second is blamed on a fault that started after it.
 4. Blame never skips a machine or outlasts a conveyor: a wait is only blamed on a fault that had stopped the next machine along, at most the conveyor's delay earlier.
 5. A wait is always linked to the neighbor while that neighbor has a stop that could explain it. The one exception is a wait that has had a second with no cause found: the rest of it is linked only in seconds when the neighbor is itself stopped, by a fault or a wait of the same kind.
-6. The ranking has every fault once, worst first, and with the unexplained stops it adds up to the time that the last machine stood still.
+6. The ranking has every fault once, worst first, and with the unexplained stops it adds up to the time that the machine where losses are counted stood still. That's the one that `--at` names, or else the last.
 7. A fault that begins while its neighbor is already waiting with no cause found never gets more of that wait than it lasted.
 8. A log in time order, with at least two different times, gives the same report when its rows are turned upside down.
 9. The report is the same whether a fault's reason is on its first row or is entered later in that fault.
+10. Setting routine waits aside never hides a fault or any lost output. Each stopped second is in exactly one printed episode or else counted once in the routine table.
+11. `--at` changes no blame: the table of stopped time by machine is the same with it or without it.
 
 ## Other rules
 - A machine counts as running until its first row. The report notes one that has no rows, or is still stopped at the end.
@@ -24,6 +26,10 @@ None.
 - If the waiting machine runs and then waits again, the neighbor's next stop is blamed first, if it has begun. The stop whose turn was interrupted then gets the rest of its length, while it can still be felt. A turn simply goes on after the waiting machine's own fault, or its wait of the other kind.
 - Once a wait has had a second with no cause, each linked second of it goes to the stop that the neighbor is in, and counts toward that stop's turn. The machine's next wait has the delay again. A change of state that's undone within the same second doesn't begin a new wait.
 - What's left of a wait goes to the longest stop that can be felt, and the latest in a tie. But if the machine has run, every earlier turn is over, and its next wait begins with a new stop, the stops before that one get no more.
-- The unexplained parts of one wait are one episode, which begins at the first of them. Episodes are numbered in the order that they began.
+- The unexplained parts of one wait are one episode, which begins at the first of them. The episodes that are printed are numbered from 1 without gaps, in the order that they began.
 - Faults that cost the same are ranked earliest first, and those that cost nothing are ranked too.
 - Each figure for items is rounded to a tenth by itself, so a column's total can differ slightly from the sum of its rows.
+- The note about a slower machine is the heading's last, and is there even if nothing stopped or the slower machine isn't in the log. It names the slowest machine, the last of them in a tie.
+- The routine table has a row for each machine with a second in a routine episode, in line order, and is left out if there are none. If every episode is routine, the tables follow the heading.
+- A wait that's cut off by the log's end is routine or not by the seconds that it has. Seconds of the same wait that went to another episode don't count.
+- The name after `--at` isn't trimmed. It's checked once LINE has been read, so a wrong one is reported before any mistake in CHANGES.
