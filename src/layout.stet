@@ -19,6 +19,22 @@ pub type Layout { pub readonly machines: List<Machine>, conveyors: List<Conveyor
   where machines.size > 0
   claim are_connected(@machines, @conveyors)
 
+// The position of the machine with the lowest rate, and the last of them in a tie.
+pub fn Layout.slowest(self) -> Size {
+  claim result < @machines.size
+  claim every at, machine in @machines {
+    @machines[result].rate <= machine.rate
+      and if at > result { @machines[result].rate < machine.rate }
+  }
+
+  var slowest = 0
+  for at, machine in @machines {
+    if machine.rate <= @machines[slowest].rate { slowest = at }
+  }
+
+  slowest
+}
+
 // The conveyor after a machine. A delay that was measured replaces the one from its capacity.
 type Conveyor = holds(Size) | delays(Size)
 

@@ -15,6 +15,7 @@ fn with_tool(scene: fn()) {
     ("pair.csv", "machine,rate,capacity\nfiller,60,10\npacker,7.5\n"),
     ("long.csv", "machine,rate,capacity,delay\nfiller,60,600,\npacker,60,0,\n"),
     ("three.csv", "machine,rate,capacity,delay\nfiller,60,120,\ncapper,60,30,\npacker,60,0,\n"),
+    ("uneven.csv", "machine,rate,capacity,delay\nfiller,60,90,\npacker,90,0,\n"),
   ]
 
   scenarios.run(main, autostart: false, files: files, scene)
@@ -402,6 +403,81 @@ test "a reason can be entered at the restart, in a log that's newest first" with
       """
 
     expect run_command("long.csv -", input: log) == CommandResult { stdout: report }
+  })
+}
+
+const uneven_log = """
+  time,machine,state,reason
+  2027-01-06 08:00:00,filler,running,
+  2027-01-06 08:00:00,packer,starved,
+  2027-01-06 08:00:30,packer,running,
+  2027-01-06 08:02:00,packer,fault,film
+  2027-01-06 08:03:20,packer,running,
+  2027-01-06 08:10:00,filler,fault,jam
+  2027-01-06 08:10:20,packer,starved,
+  2027-01-06 08:11:00,filler,running,
+  2027-01-06 08:11:10,packer,running,
+  2027-01-06 08:20:00,packer,fault,door
+  2027-01-06 08:21:00,filler,blocked,
+  2027-01-06 08:21:30,packer,running,
+  2027-01-06 08:21:40,filler,running,
+  """
+
+test "the heading says if a machine is slower than the last" with scenarios {
+  with_tool(() => {
+    report = """
+      Line: filler > packer
+      Log:  2027-01-06 08:00:00 to 2027-01-06 08:21:40
+      Note: filler is slower than packer. Use --at to count losses at the slowest machine.
+
+      Episode 1: unexplained, packer ran empty, 45.0 items lost
+        08:00:00 to 08:00:30       30s  packer  starved, no cause found upstream
+
+      Episode 2: packer fault (film), 120.0 items lost
+        08:02:00 to 08:03:20     1m20s  packer  fault
+
+      Episode 3: filler fault (jam), 75.0 items lost
+        08:10:00 to 08:11:00     1m00s  filler  fault
+        08:10:20 to 08:11:10       50s  packer  starved by filler
+
+      Episode 4: packer fault (door), 135.0 items lost
+        08:20:00 to 08:21:30     1m30s  packer  fault
+        08:21:00 to 08:21:40       40s  filler  blocked by packer
+
+      Original faults, by output lost at packer
+        rank         items lost  time lost  lasted  episode  started   machine  reason
+        1                 135.0      1m30s   1m30s        4  08:20:00  packer   door
+        2                 120.0      1m20s   1m20s        2  08:02:00  packer   film
+        3                  75.0        50s   1m00s        3  08:10:00  filler   jam
+        unexplained        45.0        30s
+        total             375.0      4m10s
+
+      Stopped time, by machine
+        machine  own faults  other faults  unexplained  total
+        filler        1m00s           40s           0s  1m40s
+        packer        2m50s           50s          30s  4m10s
+
+      """
+
+    expect run_command("uneven.csv -", input: uneven_log) == CommandResult { stdout: report }
+  })
+}
+
+test "that note comes last, and names the last of the slowest, even if nothing stopped"
+    with scenarios {
+  with_tool(() => {
+    write_file("tie.csv", "machine,rate,capacity\na,59.999,1\nb,59.999,1\nc,60,1\nd,60\n")
+    log = "{header}2027-01-06 08:00:00,a,running\n2027-01-06 08:00:00,c,running\n"
+    expect run_command("tie.csv -", input: log).stdout == """
+      Line: a > b > c > d
+      Log:  2027-01-06 08:00:00 to 2027-01-06 08:00:00
+      Note: b isn't in the log, so it counts as running throughout.
+      Note: d isn't in the log, so it counts as running throughout.
+      Note: b is slower than d. Use --at to count losses at the slowest machine.
+
+      The log has no stopped seconds to trace.
+
+      """
   })
 }
 

@@ -52,6 +52,12 @@ fn Report.add_heading(self, edit out: Text) {
       add_line(edit out, "Note: {name} is still stopped when the log ends.")
     }
   }
+
+  slowest = @layout.machines[@layout.slowest()]
+  if slowest.rate < @last_machine().rate {
+    advice = "Use --at to count losses at the slowest machine."
+    add_line(edit out, "Note: {slowest.name} is slower than {@last_machine().name}. {advice}")
+  }
 }
 
 fn Report.title(self, episode: Episode) -> Text {

@@ -12,7 +12,7 @@ data Station { row: Text, rate: Int, capacity: Int, measured_delay: Size? }
 fn random_line(edit rng: random.Rng) -> List<Station> {
   List.filled_by(1 + rng.below(5), _ => Station {
     row: model.random_row(edit rng, shift_seconds),
-    rate: 200 + rng.below(2000),
+    rate: if rng.below(3) == 0 { 600 } else { 200 + rng.below(2000) },  // so that some are equal
     capacity: rng.below(12),
     measured_delay: if rng.below(4) == 0 { rng.below(15) } else { none },
   })
@@ -124,6 +124,12 @@ fn model_report(line: [Station]) -> List<Text> {
     "Line: {List.filled_by(line.size, at => "m{at}").join(" > ")}",
     "Log: 2027-01-06 08:00:00 to 2027-01-06 {time_at(shift_seconds)}",
   ]
+
+  by_rate = List.filled_by(line.size, at => at).sorted_by(at => (line[at].rate, -at))
+  if line.any(station => station.rate < line[last].rate) {
+    advice = "Use --at to count losses at the slowest machine."
+    lines.push("Note: m{by_rate[0]} is slower than m{last}. {advice}")
+  }
 
   if stretches.is_empty() { return lines + ["The log has no stopped seconds to trace."] }
 
