@@ -11,17 +11,15 @@ import ./tracing { History, has_possible_origin, is_in_order }
 pub data Effect { machine: Size, span: Span }
 
 // One original fault or unexplained wait, and every stop that leads back to it, itself included.
-pub data Episode {
-  origin: Origin,
-  cause: Stop,
-  effects: List<Effect>,
-  seconds_lost: Int,  // how long these kept the last machine still
-}
+pub data Episode { origin: Origin, cause: Stop, effects: List<Effect> }
 
 pub fn Episode.is_fault(self) -> Bool { @cause.state == :fault }
 
-fn Effect.seconds_lost(self, last_machine: Int) -> Int {
-  if @machine == last_machine { @span.seconds() } else { 0 }
+// How long the episode kept this machine still.
+pub fn Episode.seconds_at(self, machine: Int) -> Int {
+  claim result == seconds_at(@effects, machine)
+
+  @effects.sum(effect => if effect.machine == machine { effect.span.seconds() } else { 0 })
 }
 
 spec fn Effect.covers(self, machine: Int, state: State, second: Int) -> Bool {
@@ -128,7 +126,6 @@ fn group_by_origin(line: [History], effects: [Effect]) -> List<Episode> {
         == seconds_in(effects, machine, :fault)
   }
 
-  claim result.sum(episode => episode.seconds_lost) == seconds_at(effects, line.size - 1)
   claim every episode in result { episode.is_made_from(line, effects) }
   claim every later, episode in result {
     every earlier in 0..later { result[earlier].origin != episode.origin }
@@ -157,8 +154,6 @@ fn group_by_origin(line: [History], effects: [Effect]) -> List<Episode> {
           == entries[..at].sum(entry => seconds_in(entry.value, machine, :fault))
     }
 
-    invariant found.sum(episode => episode.seconds_lost)
-      == entries[..at].sum(entry => seconds_at(entry.value, line.size - 1))
     invariant every machine: Size, state: State, second: Second {
       times_blamed(found, machine, state, second)
         == entries[..at].sum(entry => times_listed(entry.value, machine, state, second))
@@ -168,7 +163,6 @@ fn group_by_origin(line: [History], effects: [Effect]) -> List<Episode> {
       origin: group.key,
       cause: line[group.key.machine].stops[group.key.stop],
       effects: group.value,
-      seconds_lost: group.value.sum(effect => effect.seconds_lost(line.size - 1)),
     })
   }
 
@@ -212,7 +206,6 @@ spec fn Episode.is_made_from(self, line: [History], effects: [Effect]) -> Bool {
   @origin.machine < line.size
     and @origin.stop < line[@origin.machine].stops.size
     and @cause == line[@origin.machine].stops[@origin.stop]
-    and @seconds_lost == seconds_at(@effects, line.size - 1)
     and (every effect in @effects { effects.has(effect) and effect.span.origin == @origin })
     and every effect in effects {
       if effect.span.origin == @origin { @effects.has(effect) }
@@ -282,23 +275,35 @@ pub fn find(layout: Layout, log: ChangeLog) -> List<Episode> {
   gather(line)
 }
 
+// The seconds that a machine stood still in the faults' episodes.
+pub spec fn explained_at(episodes: [Episode], machine: Int) -> Int {
+  episodes.sum(episode => if episode.cause.state == :fault {
+    seconds_at(episode.effects, machine)
+  } else {
+    0
+  })
+}
+
 // Returns the positions of the episodes that are faults, costliest first, and earliest in a tie.
-pub fn rank(episodes: [Episode]) -> List<Int> {
+// What one costs is the time that it kept `machine` still.
+pub fn rank(episodes: [Episode], machine: Int) -> List<Int> {
   proved require are_in_order(episodes)
   claim every at in result { 0 <= at < episodes.size }
   claim every at, episode in episodes { result.has(at) == (episode.cause.state == :fault) }
-  claim result.sum(at => episodes[at].seconds_lost)
-    == episodes.sum(episode => if episode.cause.state == :fault { episode.seconds_lost } else { 0 })
+  claim result.sum(at => seconds_at(episodes[at].effects, machine))
+    == explained_at(episodes, machine)
   claim every place, later in result {
     every earlier in result[..place] {
-      episodes[earlier].seconds_lost > episodes[later].seconds_lost
-        or (episodes[earlier].seconds_lost == episodes[later].seconds_lost
+      seconds_at(episodes[earlier].effects, machine) > seconds_at(episodes[later].effects, machine)
+        or (seconds_at(episodes[earlier].effects, machine)
+            == seconds_at(episodes[later].effects, machine)
           and episodes[earlier].cause.start <= episodes[later].cause.start
           and earlier < later)
     }
   }
 
+  costs = episodes.map(episode => episode.seconds_at(machine))
   var faults = List.filled_by(episodes.size, at => at).filter(at => episodes[at].is_fault())
-  faults.sort_by(at => -episodes[at].seconds_lost)
+  faults.sort_by(at => -costs[at])
   faults
 }

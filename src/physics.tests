@@ -126,7 +126,8 @@ fn expect_true_costs(belts: [Belt], jams: [Jam]) {
   }
 
   shift = run_shift(belts, jams)
-  expect analyze(belts, shift).filter(it => it.is_fault()).map(it => it.seconds_lost) == costs
+  expect analyze(belts, shift).filter(it => it.is_fault()).map(it => it.seconds_at(belts.size))
+    == costs
 
   mirrored = analyze_mirrored(belts, shift).filter(it => it.is_fault())
   expect costs == mirrored.map(episode => {
@@ -147,7 +148,7 @@ test "jams that don't overlap each get exactly the output that they cost" (seed:
   for at, jam in jams {
     cost = run_shift(belts, jams[..at]).output - run_shift(belts, jams[..at + 1]).output
     expect found[at].is_fault() and found[at].origin.machine == jam.machine
-    expect found[at].seconds_lost == cost
+    expect found[at].seconds_at(belts.size) == cost
   }
 }
 
@@ -162,7 +163,7 @@ test "however jams overlap, all the missing output is put down to them" (seed: u
   shift = run_shift(belts, jams)
   found = analyze(belts, shift)
   expect found.all(episode => episode.is_fault())
-  expect found.sum(episode => episode.seconds_lost) == shift_seconds - shift.output
+  expect found.sum(episode => episode.seconds_at(belts.size)) == shift_seconds - shift.output
 }
 
 test "gaps that share a belt keep their own costs, even if the waiting machine jams" (seed: u64) {
@@ -181,7 +182,7 @@ test "gaps that share a belt keep their own costs, even if the waiting machine j
 
   shifts = List.filled_by(jams.size + 1, count => run_shift(belts, interruptions + jams[..count]))
   found = analyze(belts, shifts[jams.size]).filter(episode => episode.origin.machine == 0)
-  expect found.map(episode => episode.seconds_lost)
+  expect found.map(episode => episode.seconds_at(1))
     == List.filled_by(jams.size, at => shifts[at].output - shifts[at + 1].output)
 }
 

@@ -4,7 +4,7 @@ import printf
 import unicode
 import ./changes { ChangeLog }
 import ./clock { Style, duration, shows_duration }
-import ./episodes { Effect, Episode, follow_the_rules, line_as_given }
+import ./episodes { Effect, Episode, follow_the_rules, line_as_given, seconds_at }
 import ./layout { Layout, Machine, Rate }
 import ./stops { stop_seconds }
 import ./totals { unexplained_at }
@@ -19,7 +19,10 @@ fn add_table(edit out: Text, rows: [List<Text>], alignments: [unicode.Align]) {
   for line in unicode.format_table(rows, alignments).lines() { out.add("  {line}\n") }
 }
 
-fn Report.last_machine(self) -> read Machine { @layout.machines[@layout.machines.size - 1] }
+// The position of the machine where losses are counted.
+fn Report.counted(self) -> Size { @layout.machines.size - 1 }
+
+fn Report.counted_machine(self) -> read Machine { @layout.machines[@counted()] }
 
 // The text has the nearest tenth to the items that are made in this time. A rate's units are
 // thousandths of an item in 60 seconds, so 6000 of them make a tenth in a second.
@@ -30,11 +33,11 @@ spec fn shows_items(text: [u8], seconds: Int, rate: Rate) -> Bool {
   }
 }
 
-// What the last machine would have made in this time, to a tenth of an item.
+// What the counted machine would have made in this time, to a tenth of an item.
 fn Report.items(self, seconds: Size) -> Text {
-  claim shows_items(result, seconds, @last_machine().rate)
+  claim shows_items(result, seconds, @counted_machine().rate)
 
-  tenths = (i128(seconds) * @last_machine().rate.units + 3000) / 6000
+  tenths = (i128(seconds) * @counted_machine().rate.units + 3000) / 6000
   "{tenths / 10}.{tenths % 10}"
 }
 
@@ -54,9 +57,9 @@ fn Report.add_heading(self, edit out: Text) {
   }
 
   slowest = @layout.machines[@layout.slowest()]
-  if slowest.rate < @last_machine().rate {
+  if slowest.rate < @counted_machine().rate {
     advice = "Use --at to count losses at the slowest machine."
-    add_line(edit out, "Note: {slowest.name} is slower than {@last_machine().name}. {advice}")
+    add_line(edit out, "Note: {slowest.name} is slower than {@counted_machine().name}. {advice}")
   }
 }
 
@@ -85,7 +88,7 @@ fn Report.link(self, effect: Effect) -> Text {
 fn Report.add_episodes(self, edit out: Text) {
   for at, episode in @episodes {
     out.add("\n")
-    lost = @items(episode.seconds_lost)
+    lost = @items(episode.seconds_at(@counted()))
     add_line(edit out, "Episode {at + 1}: {@title(episode)}, {lost} items lost")
     rows: List<List<Text>> = episode.effects.map(effect => [
       "{@style.show(effect.span.start)} to {@style.show(effect.span.end)}",
@@ -105,37 +108,40 @@ spec fn shows_loss(row: [Text], seconds: Int, rate: Rate) -> Bool {
 
 // Returns a header, a row for each fault, and then the unexplained loss and the total.
 fn Report.ranking_rows(self) -> List<List<Text>> {
-  spec last = @log.machines.size - 1
-  spec rate = @layout.machines[last].rate
-  spec stopped = @log.machines[last].stops.sum(stop => stop.end - stop.start)
-  claim if episodes.rank(@episodes) returns ranked {
+  spec counted = @counted()
+  spec rate = @layout.machines[counted].rate
+  spec stopped = @log.machines[counted].stops.sum(stop => stop.end - stop.start)
+  claim if episodes.rank(@episodes, counted) returns ranked {
     result.size == ranked.size + 3
-      and ranked.sum(at => @episodes[at].seconds_lost) + unexplained_at(@episodes, last) == stopped
+      and ranked.sum(at => seconds_at(@episodes[at].effects, counted))
+          + unexplained_at(@episodes, counted)
+        == stopped
       and every place, at in ranked {
-        shows_loss(result[place + 1], @episodes[at].seconds_lost, rate)
+        shows_loss(result[place + 1], seconds_at(@episodes[at].effects, counted), rate)
       }
   }
 
   claim result.size >= 3
-    and shows_loss(result[result.size - 2], unexplained_at(@episodes, last), rate)
+    and shows_loss(result[result.size - 2], unexplained_at(@episodes, counted), rate)
     and shows_loss(result[result.size - 1], stopped, rate)
 
   var rows: List<List<Text>> = [
     ["rank", "items lost", "time lost", "lasted", "episode", "started", "machine", "reason"],
   ]
 
-  ranking = episodes.rank(@episodes)
+  ranking = episodes.rank(@episodes, @counted())
   for place, at in ranking {
     invariant rows.size == place + 1
     invariant every done in 0..place {
-      shows_loss(rows[done + 1], @episodes[ranking[done]].seconds_lost, rate)
+      shows_loss(rows[done + 1], seconds_at(@episodes[ranking[done]].effects, counted), rate)
     }
 
     episode = @episodes[at]
+    lost = episode.seconds_at(@counted())
     rows.push([
       "{place + 1}",
-      @items(episode.seconds_lost),
-      duration(episode.seconds_lost),
+      @items(lost),
+      duration(lost),
       duration(episode.cause.end - episode.cause.start),
       "{at + 1}",
       @style.show(episode.cause.start),
@@ -144,7 +150,7 @@ fn Report.ranking_rows(self) -> List<List<Text>> {
     ])
   }
 
-  totals.Losses { total, unexplained } = totals.losses(@episodes, @layout, @log)
+  totals.Losses { total, unexplained } = totals.losses(@episodes, @layout, @log, @counted())
   rows.push(["unexplained", @items(unexplained), duration(unexplained)])
   rows.push(["total", @items(total), duration(total)])
   rows
@@ -183,7 +189,7 @@ fn Report.downtime_rows(self) -> List<List<Text>> {
 
 fn Report.add_tables(self, edit out: Text) {
   out.add("\n")
-  add_line(edit out, "Original faults, by output lost at {@last_machine().name}")
+  add_line(edit out, "Original faults, by output lost at {@counted_machine().name}")
   add_table(edit out, @ranking_rows(), [:left, :right, :right, :right, :right])
   out.add("\nStopped time, by machine\n")
   add_table(edit out, @downtime_rows(), [:left, :right, :right, :right, :right])

@@ -20,7 +20,6 @@ pub spec fn follow_the_rules(episodes: [Episode], line: [History]) -> Bool {
     and spare_late_faults(episodes)
     and are_in_order(episodes)
     and have_each_fault_once(episodes, line)
-    and add_up(episodes, line)
 }
 
 // Rule 1. Each stopped second is in one episode, and no other second is in any.
@@ -33,7 +32,7 @@ spec fn count_each_second_once(episodes: [Episode], line: [History]) -> Bool {
   }
 }
 
-// Rule 1, as sums. A machine's effects last as long as its stops, and the same goes for its faults.
+// Rules 1 and 6, as sums. A machine's effects last as long as its stops, and so do its faults.
 spec fn hold_the_stopped_time(episodes: [Episode], line: [History]) -> Bool {
   every machine, history in line {
     episodes.sum(episode => seconds_at(episode.effects, machine))
@@ -215,16 +214,5 @@ spec fn have_each_fault_once(episodes: [Episode], line: [History]) -> Bool {
           }
         }
       }
-    }
-}
-
-// Rule 6. The losses are the last machine's stopped time, and add up to all of it.
-spec fn add_up(episodes: [Episode], line: [History]) -> Bool {
-  (every episode in episodes {
-    episode.seconds_lost == seconds_at(episode.effects, line.size - 1)
-  })
-    and if line.size > 0 {
-      episodes.sum(episode => episode.seconds_lost)
-        == line[line.size - 1].stops.sum(stop => stop.end - stop.start)
     }
 }

@@ -1,7 +1,9 @@
 // Adds up the episodes, for the report's tables.
 
 import ./changes { ChangeLog }
-import ./episodes { Effect, Episode, follow_the_rules, line_as_given, seconds_at, seconds_in }
+import ./episodes {
+  Effect, Episode, explained_at, follow_the_rules, line_as_given, seconds_at, seconds_in,
+}
 import ./layout { Layout }
 import ./stops { Stop, stop_seconds }
 
@@ -90,22 +92,22 @@ spec fn Downtime.has_gained(
       == before.own_faults + before.other_faults + before.unexplained + seconds
 }
 
-// The last machine's stopped seconds: all of them, and those that no fault explains.
+// A machine's stopped seconds: all of them, and those that no fault explains.
 pub data Losses { total: Int, unexplained: Int }
 
-pub fn losses(episodes: [Episode], layout: Layout, log: ChangeLog) -> Losses {
+pub fn losses(episodes: [Episode], layout: Layout, log: ChangeLog, machine: Size) -> Losses {
   proved require log.is_of(layout), follow_the_rules(episodes, line_as_given(layout, log))
-  claim result.total == log.machines[log.machines.size - 1].stops.sum(stop => stop.end - stop.start)
-  claim result.unexplained == unexplained_at(episodes, log.machines.size - 1)
-  claim result.total
-    == result.unexplained + episodes.sum(episode => if episode.cause.state == :fault {
-      episode.seconds_lost
-    } else {
-      0
-    })
+  proved require machine < log.machines.size
+  claim result.total == log.machines[machine].stops.sum(stop => stop.end - stop.start)
+  claim result.unexplained == unexplained_at(episodes, machine)
+  claim result.total == result.unexplained + explained_at(episodes, machine)
 
   Losses {
-    total: episodes.sum(episode => episode.seconds_lost),
-    unexplained: episodes.sum(episode => if episode.is_fault() { 0 } else { episode.seconds_lost }),
+    total: episodes.sum(episode => episode.seconds_at(machine)),
+    unexplained: episodes.sum(episode => if episode.is_fault() {
+      0
+    } else {
+      episode.seconds_at(machine)
+    }),
   }
 }
