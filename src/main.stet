@@ -1,11 +1,11 @@
-// firststop LINE CHANGES [--end TIME]
+// firststop LINE CHANGES [--end TIME] [--at MACHINE]
 
 import cli
 import io
 import system
 import ./changes
 import ./clock { Time }
-import ./layout
+import ./layout { Layout }
 import ./report
 import ./sheet { Mistake }
 
@@ -14,9 +14,12 @@ data Options {
   line: cli.File,           // CSV of machine,rate,capacity, from the first machine to the last
   changes: cli.FileOrDash,  // CSV of time,machine,state,reason, or - for standard input
   end: Text?,               // when the log ends, if that's after its last change
+  at: Text?,                // count losses at this machine, and set routine waits aside
 }
 
-Options is cli.Cli { line as "LINE", changes as "CHANGES", end as "--end TIME" }
+Options is cli.Cli {
+  line as "LINE", changes as "CHANGES", end as "--end TIME", at as "--at MACHINE"
+}
 
 type Failure { exit_code: u8, message: LogLine }
 
@@ -42,11 +45,29 @@ fn read_end(option: Text?) -> Time? {
   }
 }
 
+// Returns the position of the machine that --at names.
+fn read_at(option: Text?, line: Layout) -> Size? {
+  claim if succeeds {
+    if result is some(at) {
+      at < line.machines.size and option == line.machines[at].name
+    } else {
+      option is none
+    }
+  }
+
+  name = try option
+  line.machines.find_where(machine => machine.name == name) else fail Failure {
+    exit_code: 2,
+    message: "--at: the line has no machine \"{system.unquoted_line(name)}\"",
+  }
+}
+
 fn run(options: Options) {
   end = read_end(options.end)
   line = read_input(options.line.path(), text => layout.parse(text))
+  at = read_at(options.at, line)
   log = read_input(options.changes.path(), text => changes.parse(text, line, end))
-  io.with_stdout(add => add(report.write(line, log))) catch e {
+  io.with_stdout(add => add(report.write(line, log, at))) catch e {
     fail Failure { exit_code: 3, message: "the report is incomplete: {e}" }
   }
 }

@@ -481,6 +481,22 @@ test "that note comes last, and names the last of the slowest, even if nothing s
   })
 }
 
+test "--at counts losses at its machine, and ranks the faults by them" with scenarios {
+  with_tool(() => {
+    report = run_command("line.csv changes.csv --at filler").stdout
+    expect report.contains("Episode 1: capper fault (cap jam), 442.0 items lost\n")
+    expect report.contains("""
+      Original faults, by output lost at filler
+        rank         items lost  time lost  lasted  episode  started   machine  reason
+        1                 442.0      3m41s   4m00s        1  08:10:00  capper   cap jam
+        2                  30.0        15s     15s        2  08:25:00  filler   low level
+        3                   0.0         0s   1m30s        3  08:31:00  packer   out of cartons
+        unexplained         0.0         0s
+        total             472.0      3m56s
+      """)
+  })
+}
+
 test "a log with no stops" with scenarios {
   with_tool(() => {
     expect run_command("pair.csv -", input: "{header}2027-01-06 08:00:00,filler,running").stdout
@@ -524,6 +540,14 @@ test "a mistake names its file and its line, and nothing is reported" with scena
 
     write_file("latin.csv", [u8(0xe9)])
     expect run_command("latin.csv changes.csv") == refusal(1, "\"latin.csv\": the file isn't UTF-8")
+  })
+}
+
+test "--at has to match a machine's name exactly" with scenarios {
+  with_tool(() => {
+    name = each("Filler", "fill", "füller", "0")
+    expect run_command("uneven.csv - --at {name}", input: uneven_log)
+      == refusal(2, "--at: the line has no machine \"{name}\"")
   })
 }
 

@@ -211,14 +211,30 @@ test "a jam isn't charged for an unlogged stop that comes just after it" (seed: 
   ])
 }
 
+fn printed_total(belts: [Belt], shift: Shift, chosen: Size?) -> F64 {
+  line = line_of(belts)
+  text = report.write(line, changes.parse(shift.log, line), chosen)
+  rows = text.lines().map(row => row.words().list())
+  total = rows.first_where(words => words.first() == "total") else panic("there's a total")
+  total[1].to_float() else panic("it's a number")
+}
+
 test "the report's total is within an item of the output that's missing" (seed: u64) {
   var rng = random.new(seed)
   belts = slowing_belts(edit rng)
   shift = run_shift(belts, separate_jams(belts, edit rng))
-  line = line_of(belts)
-  rows = report.write(line, changes.parse(shift.log, line)).lines().map(row => row.words().list())
-  total = rows.first_where(words => words.first() == "total") else panic("there's a total")
-  printed = total[1].to_float() else panic("it's a number")
+  printed = printed_total(belts, shift, none)
   missing = run_shift(belts, []).output - shift.output
   expect F64(missing) <= printed < F64(missing + 1)
+}
+
+test "so is the total at a slow machine with faster ones on both sides" (seed: u64) {
+  var rng = random.new(seed)
+  belts = [4 + rng.below(3), 1 + rng.below(2)].map(period => {
+    Belt { slots: List.filled(2 + rng.below(7), true), speed: 2, period }
+  })
+
+  shift = run_shift(belts, separate_jams(belts, edit rng))
+  missing = run_shift(belts, []).output - shift.output
+  expect F64(missing - 1) < printed_total(belts, shift, 1) < F64(missing + 1)
 }

@@ -9,7 +9,14 @@ import ./layout { Layout, Machine, Rate }
 import ./stops { stop_seconds }
 import ./totals { unexplained_at }
 
-type Report { layout: read Layout, log: read ChangeLog, episodes: [Episode], style: Style }
+type Report {
+  layout: read Layout,
+  log: read ChangeLog,
+  episodes: [Episode],
+  counted: Size,  // the position of the machine where losses are counted
+  style: Style,
+}
+  claim @counted < @layout.machines.size
   claim @log.is_of(@layout) and follow_the_rules(@episodes, line_as_given(@layout, @log))
 
 // A name from a file can't be allowed to break a line or control the terminal.
@@ -19,10 +26,7 @@ fn add_table(edit out: Text, rows: [List<Text>], alignments: [unicode.Align]) {
   for line in unicode.format_table(rows, alignments).lines() { out.add("  {line}\n") }
 }
 
-// The position of the machine where losses are counted.
-fn Report.counted(self) -> Size { @layout.machines.size - 1 }
-
-fn Report.counted_machine(self) -> read Machine { @layout.machines[@counted()] }
+fn Report.counted_machine(self) -> read Machine { @layout.machines[@counted] }
 
 // The text has the nearest tenth to the items that are made in this time. A rate's units are
 // thousandths of an item in 60 seconds, so 6000 of them make a tenth in a second.
@@ -88,7 +92,7 @@ fn Report.link(self, effect: Effect) -> Text {
 fn Report.add_episodes(self, edit out: Text) {
   for at, episode in @episodes {
     out.add("\n")
-    lost = @items(episode.seconds_at(@counted()))
+    lost = @items(episode.seconds_at(@counted))
     add_line(edit out, "Episode {at + 1}: {@title(episode)}, {lost} items lost")
     rows: List<List<Text>> = episode.effects.map(effect => [
       "{@style.show(effect.span.start)} to {@style.show(effect.span.end)}",
@@ -108,36 +112,35 @@ spec fn shows_loss(row: [Text], seconds: Int, rate: Rate) -> Bool {
 
 // Returns a header, a row for each fault, and then the unexplained loss and the total.
 fn Report.ranking_rows(self) -> List<List<Text>> {
-  spec counted = @counted()
-  spec rate = @layout.machines[counted].rate
-  spec stopped = @log.machines[counted].stops.sum(stop => stop.end - stop.start)
-  claim if episodes.rank(@episodes, counted) returns ranked {
+  spec rate = @layout.machines[@counted].rate
+  spec stopped = @log.machines[@counted].stops.sum(stop => stop.end - stop.start)
+  claim if episodes.rank(@episodes, @counted) returns ranked {
     result.size == ranked.size + 3
-      and ranked.sum(at => seconds_at(@episodes[at].effects, counted))
-          + unexplained_at(@episodes, counted)
+      and ranked.sum(at => seconds_at(@episodes[at].effects, @counted))
+          + unexplained_at(@episodes, @counted)
         == stopped
       and every place, at in ranked {
-        shows_loss(result[place + 1], seconds_at(@episodes[at].effects, counted), rate)
+        shows_loss(result[place + 1], seconds_at(@episodes[at].effects, @counted), rate)
       }
   }
 
   claim result.size >= 3
-    and shows_loss(result[result.size - 2], unexplained_at(@episodes, counted), rate)
+    and shows_loss(result[result.size - 2], unexplained_at(@episodes, @counted), rate)
     and shows_loss(result[result.size - 1], stopped, rate)
 
   var rows: List<List<Text>> = [
     ["rank", "items lost", "time lost", "lasted", "episode", "started", "machine", "reason"],
   ]
 
-  ranking = episodes.rank(@episodes, @counted())
+  ranking = episodes.rank(@episodes, @counted)
   for place, at in ranking {
     invariant rows.size == place + 1
     invariant every done in 0..place {
-      shows_loss(rows[done + 1], seconds_at(@episodes[ranking[done]].effects, counted), rate)
+      shows_loss(rows[done + 1], seconds_at(@episodes[ranking[done]].effects, @counted), rate)
     }
 
     episode = @episodes[at]
-    lost = episode.seconds_at(@counted())
+    lost = episode.seconds_at(@counted)
     rows.push([
       "{place + 1}",
       @items(lost),
@@ -150,7 +153,7 @@ fn Report.ranking_rows(self) -> List<List<Text>> {
     ])
   }
 
-  totals.Losses { total, unexplained } = totals.losses(@episodes, @layout, @log, @counted())
+  totals.Losses { total, unexplained } = totals.losses(@episodes, @layout, @log, @counted)
   rows.push(["unexplained", @items(unexplained), duration(unexplained)])
   rows.push(["total", @items(total), duration(total)])
   rows
@@ -195,12 +198,14 @@ fn Report.add_tables(self, edit out: Text) {
   add_table(edit out, @downtime_rows(), [:left, :right, :right, :right, :right])
 }
 
-pub fn write(layout: Layout, log: ChangeLog) -> Text {
-  proved require log.is_of(layout)
+// Losses are counted at the chosen machine, or else at the last.
+pub fn write(layout: Layout, log: ChangeLog, chosen: Size? = none) -> Text {
+  proved require log.is_of(layout), (chosen else 0) < layout.machines.size
 
   found = episodes.find(layout, log)
   style = Style.new(log.start.second(), log.end.second(), log.start.offset)
-  report = Report { layout, log, episodes: found, style }
+  counted = chosen else (layout.machines.size - 1)
+  report = Report { layout, log, episodes: found, counted, style }
 
   var out = ""
   report.add_heading(edit out)

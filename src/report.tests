@@ -89,13 +89,13 @@ fn model_length(seconds: Int) -> Text {
   if seconds < 60 { "{seconds}s" } else { "1m{(seconds - 60).zero_pad(2)}s" }
 }
 
-fn model_items(line: [Station], seconds: Int) -> Text {
-  tenths = (seconds * line[line.size - 1].rate + 30) / 60
+fn model_items(station: Station, seconds: Int) -> Text {
+  tenths = (seconds * station.rate + 30) / 60
   "{tenths / 10}.{tenths % 10}"
 }
 
-fn model_loss(line: [Station], seconds: Int) -> Text {
-  "{model_items(line, seconds)} {model_length(seconds)}"
+fn model_loss(station: Station, seconds: Int) -> Text {
+  "{model_items(station, seconds)} {model_length(seconds)}"
 }
 
 fn seconds_where(stretches: [Stretch], machine: Int, counts: fn(Stretch) -> Bool) -> Int {
@@ -117,8 +117,8 @@ fn model_effect(stretch: Stretch) -> Text {
 }
 
 // The report's lines, without the blank ones or the spaces that line up the columns.
-fn model_report(line: [Station]) -> List<Text> {
-  last = line.size - 1
+fn model_report(line: [Station], chosen: Size?) -> List<Text> {
+  counted = chosen else (line.size - 1)
   stretches = model_stretches(line)
   var lines: List<Text> = [
     "Line: {List.filled_by(line.size, at => "m{at}").join(" > ")}",
@@ -126,9 +126,9 @@ fn model_report(line: [Station]) -> List<Text> {
   ]
 
   by_rate = List.filled_by(line.size, at => at).sorted_by(at => (line[at].rate, -at))
-  if line.any(station => station.rate < line[last].rate) {
+  if line.any(station => station.rate < line[counted].rate) {
     advice = "Use --at to count losses at the slowest machine."
-    lines.push("Note: m{by_rate[0]} is slower than m{last}. {advice}")
+    lines.push("Note: m{by_rate[0]} is slower than m{counted}. {advice}")
   }
 
   if stretches.is_empty() { return lines + ["The log has no stopped seconds to trace."] }
@@ -137,7 +137,7 @@ fn model_report(line: [Station]) -> List<Text> {
   var firsts = List<(Stretch, Int)>()
   for first in stretches {
     if firsts.any(earlier => earlier.0.origin == first.origin) { continue }
-    lost = seconds_where(stretches, last, it => it.origin == first.origin)
+    lost = seconds_where(stretches, counted, it => it.origin == first.origin)
     firsts.push((first, lost))
     title = match first.letter {
       's' => "unexplained, m{first.machine} ran empty"
@@ -145,11 +145,11 @@ fn model_report(line: [Station]) -> List<Text> {
       else => "m{first.machine} fault"
     }
 
-    lines.push("Episode {firsts.size}: {title}, {model_items(line, lost)} items lost")
+    lines.push("Episode {firsts.size}: {title}, {model_items(line[counted], lost)} items lost")
     lines.append(stretches.filter(it => it.origin == first.origin).map(it => model_effect(it)))
   }
 
-  lines.push("Original faults, by output lost at m{last}")
+  lines.push("Original faults, by output lost at m{counted}")
   lines.push("rank items lost time lost lasted episode started machine reason")
   var faults = List<Origin>()
   for cost in reverse 0..=shift_seconds {
@@ -157,13 +157,13 @@ fn model_report(line: [Station]) -> List<Text> {
       if first.letter != 'f' or lost != cost { continue }
       faults.push(first.origin)
       fault = "{model_length(first.end - first.start)} {at + 1} {time_at(first.start)}"
-      lines.push("{faults.size} {model_loss(line, lost)} {fault} m{first.machine}")
+      lines.push("{faults.size} {model_loss(line[counted], lost)} {fault} m{first.machine}")
     }
   }
 
-  unexplained_loss = seconds_where(stretches, last, it => not faults.has(it.origin))
-  lines.push("unexplained {model_loss(line, unexplained_loss)}")
-  lines.push("total {model_loss(line, shift_seconds - line[last].row.count("."))}")
+  unexplained_loss = seconds_where(stretches, counted, it => not faults.has(it.origin))
+  lines.push("unexplained {model_loss(line[counted], unexplained_loss)}")
+  lines.push("total {model_loss(line[counted], shift_seconds - line[counted].row.count("."))}")
   lines.push("Stopped time, by machine")
   lines.push("machine own faults other faults unexplained total")
   for machine, station in line {
@@ -181,12 +181,15 @@ fn model_report(line: [Station]) -> List<Text> {
 }
 
 test "the report on two files is the model's, whatever the rates and conveyors" (seed: u64) {
+  has_at = each(false, true)
   var rng = random.new(seed)
   line = random_line(edit rng)
   parsed = layout.parse(line_file(line))
-  text = write(parsed, changes.parse(changes_file(line, edit rng), parsed))
+  log = changes.parse(changes_file(line, edit rng), parsed)
+  chosen: Size? = if has_at { rng.below(line.size) } else { none }
+  text = write(parsed, log, chosen)
   printed = text.lines().filter(row => not row.is_blank()).map(row => row.words().list().join(" "))
-  expect printed == model_report(line)
+  expect printed == model_report(line, chosen)
 }
 
 // `time` is in halves of a second, and `hours_ahead` is the offset that it's written with.
