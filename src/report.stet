@@ -6,6 +6,7 @@ import ./changes { ChangeLog }
 import ./clock { Style, duration, shows_duration }
 import ./episodes { Effect, Episode, follow_the_rules, line_as_given, seconds_at }
 import ./layout { Layout, Machine, Rate }
+import ./routine
 import ./stops { stop_seconds }
 import ./totals { unexplained_at }
 
@@ -13,7 +14,8 @@ type Report {
   layout: read Layout,
   log: read ChangeLog,
   episodes: [Episode],
-  counted: Size,  // the position of the machine where losses are counted
+  is_routine: List<Bool>,  // for each episode
+  counted: Size,           // the position of the machine where losses are counted
   style: Style,
 }
   claim @counted < @layout.machines.size
@@ -89,11 +91,17 @@ fn Report.link(self, effect: Effect) -> Text {
   }
 }
 
+// Returns the positions of the episodes that are printed. They're numbered from 1 in this order.
+fn Report.printed(self) -> List<Int> {
+  List.filled_by(@episodes.size, at => at).filter(at => not @is_routine[at])
+}
+
 fn Report.add_episodes(self, edit out: Text) {
-  for at, episode in @episodes {
+  for place, at in @printed() {
+    episode = @episodes[at]
     out.add("\n")
     lost = @items(episode.seconds_at(@counted))
-    add_line(edit out, "Episode {at + 1}: {@title(episode)}, {lost} items lost")
+    add_line(edit out, "Episode {place + 1}: {@title(episode)}, {lost} items lost")
     rows: List<List<Text>> = episode.effects.map(effect => [
       "{@style.show(effect.span.start)} to {@style.show(effect.span.end)}",
       duration(effect.span.seconds()).pad_start(8),
@@ -132,6 +140,7 @@ fn Report.ranking_rows(self) -> List<List<Text>> {
     ["rank", "items lost", "time lost", "lasted", "episode", "started", "machine", "reason"],
   ]
 
+  printed = @printed()
   ranking = episodes.rank(@episodes, @counted)
   for place, at in ranking {
     invariant rows.size == place + 1
@@ -146,7 +155,7 @@ fn Report.ranking_rows(self) -> List<List<Text>> {
       @items(lost),
       duration(lost),
       duration(episode.cause.end - episode.cause.start),
-      "{at + 1}",
+      "{printed.partition_point(earlier => earlier < at) + 1}",
       @style.show(episode.cause.start),
       @layout.machines[episode.origin.machine].name,
       episode.cause.reason,
@@ -190,22 +199,45 @@ fn Report.downtime_rows(self) -> List<List<Text>> {
   rows
 }
 
+// Returns a header, and a row for each machine with a second in a routine episode.
+fn Report.routine_rows(self) -> List<List<Text>> {
+  var rows: List<List<Text>> = [["machine", "starved", "blocked"]]
+  for at, waits in totals.routine_waits(@episodes, @is_routine, @layout.machines.size) {
+    if waits.starved + waits.blocked > 0 {
+      rows.push([@layout.machines[at].name, duration(waits.starved), duration(waits.blocked)])
+    }
+  }
+
+  rows
+}
+
 fn Report.add_tables(self, edit out: Text) {
   out.add("\n")
   add_line(edit out, "Original faults, by output lost at {@counted_machine().name}")
   add_table(edit out, @ranking_rows(), [:left, :right, :right, :right, :right])
   out.add("\nStopped time, by machine\n")
   add_table(edit out, @downtime_rows(), [:left, :right, :right, :right, :right])
+  if @is_routine.has(true) {
+    out.add("\nRoutine waits, which are part of the unexplained time\n")
+    add_table(edit out, @routine_rows(), [:left, :right, :right])
+  }
 }
 
-// Losses are counted at the chosen machine, or else at the last.
+// Losses are counted at the chosen machine, or else at the last. Routine waits are only set aside
+// if one was chosen.
 pub fn write(layout: Layout, log: ChangeLog, chosen: Size? = none) -> Text {
   proved require log.is_of(layout), (chosen else 0) < layout.machines.size
 
   found = episodes.find(layout, log)
   style = Style.new(log.start.second(), log.end.second(), log.start.offset)
   counted = chosen else (layout.machines.size - 1)
-  report = Report { layout, log, episodes: found, counted, style }
+  is_routine = if chosen is none {
+    List.filled(found.size, false)
+  } else {
+    routine.mark(found, layout, counted)
+  }
+
+  report = Report { layout, log, episodes: found, is_routine, counted, style }
 
   var out = ""
   report.add_heading(edit out)

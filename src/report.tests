@@ -116,6 +116,33 @@ fn model_effect(stretch: Stretch) -> Text {
   "{times} m{machine} {state_name(letter)}{why}"
 }
 
+// `first` is the episode's first stretch.
+fn model_is_routine(line: [Station], stretches: [Stretch], first: Stretch, counted: Int) -> Bool {
+  at = first.machine
+  side = if first.letter == 's' { line[..at] } else { line[at + 1..] }
+  if first.letter == 'f' or side.all(station => station.rate >= line[at].rate) { return false }
+
+  delay = model_delay(line[if first.letter == 's' { at - 1 } else { at }], line[at])
+  seconds_where(stretches, at, it => it.origin == first.origin) <= delay
+    and not stretches.any(it => it.origin == first.origin and it.machine == counted)
+}
+
+fn model_routine_table(line: [Station], routine: [Stretch]) -> List<Text> {
+  if routine.is_empty() { return [] }
+  var lines: List<Text> = [
+    "Routine waits, which are part of the unexplained time",
+    "machine starved blocked",
+  ]
+  for machine in 0..line.size {
+    if not routine.any(it => it.machine == machine) { continue }
+    starved = seconds_where(routine, machine, it => it.letter == 's')
+    blocked = seconds_where(routine, machine, it => it.letter == 'b')
+    lines.push("m{machine} {model_length(starved)} {model_length(blocked)}")
+  }
+
+  lines
+}
+
 // The report's lines, without the blank ones or the spaces that line up the columns.
 fn model_report(line: [Station], chosen: Size?) -> List<Text> {
   counted = chosen else (line.size - 1)
@@ -133,10 +160,15 @@ fn model_report(line: [Station], chosen: Size?) -> List<Text> {
 
   if stretches.is_empty() { return lines + ["The log has no stopped seconds to trace."] }
 
-  // Each episode's first stretch, and what the episode cost.
-  var firsts = List<(Stretch, Int)>()
-  for first in stretches {
-    if firsts.any(earlier => earlier.0.origin == first.origin) { continue }
+  // Each printed episode's first stretch, and what the episode cost.
+  var firsts = List<(Stretch, Int)>(), routine = List<Stretch>()
+  for at, first in stretches {
+    if stretches[..at].any(earlier => earlier.origin == first.origin) { continue }
+    if chosen is not none and model_is_routine(line, stretches, first, counted) {
+      routine.append(stretches.filter(it => it.origin == first.origin))
+      continue
+    }
+
     lost = seconds_where(stretches, counted, it => it.origin == first.origin)
     firsts.push((first, lost))
     title = match first.letter {
@@ -177,7 +209,7 @@ fn model_report(line: [Station], chosen: Size?) -> List<Text> {
     lines.push("m{machine} {columns.map(seconds => model_length(seconds)).join(" ")}")
   }
 
-  lines
+  lines + model_routine_table(line, routine)
 }
 
 test "the report on two files is the model's, whatever the rates and conveyors" (seed: u64) {

@@ -111,3 +111,23 @@ pub fn losses(episodes: [Episode], layout: Layout, log: ChangeLog, machine: Size
     }),
   }
 }
+
+// A machine's seconds in routine episodes.
+pub data Waits { starved: Size = 0, blocked: Size = 0 }
+
+pub fn routine_waits(episodes: [Episode], is_routine: [Bool], machines: Size) -> List<Waits> {
+  var by_machine = List.filled(machines, Waits {})
+  for at, episode in episodes {
+    if is_routine[at] { add_waits(edit by_machine, episode.effects) }
+  }
+
+  by_machine
+}
+
+fn add_waits(edit by_machine: List<Waits>, effects: [Effect]) {
+  for effect in effects {
+    edit waits = by_machine[effect.machine]
+    if effect.span.state == :starved { waits.starved += effect.span.seconds() }
+    if effect.span.state == :blocked { waits.blocked += effect.span.seconds() }
+  }
+}
