@@ -58,7 +58,7 @@ fn read_at(option: Text?, line: Layout) -> Size? {
   name = try option
   line.machines.find_where(machine => machine.name == name) else fail Failure {
     exit_code: 2,
-    message: "--at: the line has no machine \"{system.unquoted_line(name)}\"",
+    message: system.unquoted_line("--at: the line has no machine \"{name}\""),
   }
 }
 

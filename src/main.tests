@@ -869,8 +869,8 @@ test "a mistake names its file and its line, and nothing is reported" with scena
 
 test "--at has to match a machine's name exactly" with scenarios {
   with_tool(() => {
-    name = each("Filler", "fill", "füller", "0")
-    expect run_command("uneven.csv - --at {name}", input: uneven_log)
+    name = each("Filler", "fill", "füller", "0", `12"`)
+    expect run_command("uneven.csv - --at '{name}'", input: uneven_log)
       == refusal(2, "--at: the line has no machine \"{name}\"")
   })
 }
