@@ -1,5 +1,7 @@
 // Writes the report: the episodes, the ranking, and where each machine's stopped time went.
 
+part lemmas/report
+
 import printf
 import unicode
 import ./changes { ChangeLog }
@@ -8,18 +10,43 @@ import ./episodes { Effect, Episode, follow_the_rules, line_as_given, seconds_at
 import ./layout { Layout, Machine, Rate }
 import ./routine
 import ./stops { stop_seconds }
-import ./totals { unexplained_at }
+import ./totals { routine_seconds, unexplained_at }
 
 type Report {
   layout: read Layout,
   log: read ChangeLog,
-  episodes: [Episode],
+  episodes: List<Episode>,
   is_routine: List<Bool>,  // for each episode
   counted: Size,           // the position of the machine where losses are counted
   style: Style,
 }
   claim @counted < @layout.machines.size
   claim @log.is_of(@layout) and follow_the_rules(@episodes, line_as_given(@layout, @log))
+  claim @is_routine.size == @episodes.size and every at, episode in @episodes {
+    if @is_routine[at] { routine.is_routine(episode, @layout.machines, @counted) }
+  }
+
+// Losses are counted at the chosen machine, or else at the last. Routine waits are only set aside
+// if one was chosen.
+fn Report.new(layout: Layout, log: ChangeLog, chosen: Size?) -> Report {
+  proved require log.is_of(layout), (chosen else 0) < layout.machines.size
+  claim result.counted == (chosen else (layout.machines.size - 1))
+  claim every at, episode in result.episodes {
+    result.is_routine[at]
+      == (chosen is some(machine) and routine.is_routine(episode, layout.machines, machine))
+  }
+
+  found = episodes.find(layout, log)
+  counted = chosen else (layout.machines.size - 1)
+  is_routine = if chosen is none {
+    List.filled(found.size, false)
+  } else {
+    routine.mark(found, layout, counted)
+  }
+
+  style = Style.new(log.start.second(), log.end.second(), log.start.offset)
+  Report { layout, log, episodes: found, is_routine, counted, style }
+}
 
 // A name from a file can't be allowed to break a line or control the terminal.
 fn add_line(edit out: Text, line: Str) { out.add("{printf.replace_control_chars(line)}\n") }
@@ -93,7 +120,42 @@ fn Report.link(self, effect: Effect) -> Text {
 
 // Returns the positions of the episodes that are printed. They're numbered from 1 in this order.
 fn Report.printed(self) -> List<Int> {
-  List.filled_by(@episodes.size, at => at).filter(at => not @is_routine[at])
+  claim every at in result { 0 <= at < @episodes.size }
+  claim every at, is_routine in @is_routine { result.has(at) == not is_routine }
+  claim every place, later in result {
+    every earlier in result[..place] { earlier < later }
+  }
+
+  // Rule 10. No fault is hidden, and no lost output.
+  claim every at, episode in @episodes {
+    if episode.cause.state == :fault { result.has(at) }
+  }
+
+  claim result.sum(at => seconds_at(@episodes[at].effects, @counted))
+    == @log.machines[@counted].stops.sum(stop => stop.end - stop.start)
+
+  // Whatever else isn't printed is in the routine table.
+  claim every machine, history in @log.machines {
+    result.sum(at => seconds_at(@episodes[at].effects, machine))
+        + routine_seconds(@episodes, @is_routine, machine, :starved)
+        + routine_seconds(@episodes, @is_routine, machine, :blocked)
+      == history.stops.sum(stop => stop.end - stop.start)
+  }
+
+  printed = List.filled_by(@episodes.size, at => at).filter(at => not @is_routine[at])
+  prove every machine, history in @log.machines {
+    printed.sum(at => seconds_at(@episodes[at].effects, machine))
+        + routine_seconds(@episodes, @is_routine, machine, :starved)
+        + routine_seconds(@episodes, @is_routine, machine, :blocked)
+      == history.stops.sum(stop => stop.end - stop.start)
+  } by {
+    episodes.hold_the_logged_time(@episodes, @layout, @log, machine)
+    nothing_is_left_out(@episodes, @is_routine, machine)
+  }
+
+  proof episodes.hold_the_logged_time(@episodes, @layout, @log, @counted)
+  proof no_loss_is_left_out(@episodes, @is_routine, @counted)
+  printed
 }
 
 fn Report.add_episodes(self, edit out: Text) {
@@ -199,10 +261,45 @@ fn Report.downtime_rows(self) -> List<List<Text>> {
   rows
 }
 
+// Rule 11.
+pub proof fn at_changes_no_blame(layout: Layout, log: ChangeLog, chosen: Size) {
+  require log.is_of(layout), chosen < layout.machines.size
+  claim if Report.new(layout, log, chosen) returns with_at
+      and Report.new(layout, log, none) returns without {
+    with_at.downtime_rows() == without.downtime_rows()
+  }
+}
+
+// The machines before `end` that have a second in a routine episode, in line order.
+spec fn Report.routine_machines(self, end: Int) -> [Int] {
+  range_list(0, end).filter(
+    machine => routine_seconds(@episodes, @is_routine, machine, :starved)
+        + routine_seconds(@episodes, @is_routine, machine, :blocked)
+      > 0
+  )
+}
+
+spec fn Report.shows_routine_waits(self, row: [Text], machine: Int) -> Bool {
+  0 <= machine < @layout.machines.size
+    and row.size == 3
+    and row[0] == @layout.machines[machine].name
+    and shows_duration(row[1], routine_seconds(@episodes, @is_routine, machine, :starved))
+    and shows_duration(row[2], routine_seconds(@episodes, @is_routine, machine, :blocked))
+}
+
 // Returns a header, and a row for each machine with a second in a routine episode.
 fn Report.routine_rows(self) -> List<List<Text>> {
+  spec waiting = @routine_machines(@layout.machines.size)
+  claim result.size == waiting.size + 1
+  claim every place, machine in waiting { @shows_routine_waits(result[place + 1], machine) }
+
   var rows: List<List<Text>> = [["machine", "starved", "blocked"]]
   for at, waits in totals.routine_waits(@episodes, @is_routine, @layout.machines.size) {
+    invariant rows.size == @routine_machines(at).size + 1
+    invariant every place, machine in @routine_machines(at) {
+      @shows_routine_waits(rows[place + 1], machine)
+    }
+
     if waits.starved + waits.blocked > 0 {
       rows.push([@layout.machines[at].name, duration(waits.starved), duration(waits.blocked)])
     }
@@ -223,25 +320,14 @@ fn Report.add_tables(self, edit out: Text) {
   }
 }
 
-// Losses are counted at the chosen machine, or else at the last. Routine waits are only set aside
-// if one was chosen.
+// `chosen` is the position of the machine that --at names.
 pub fn write(layout: Layout, log: ChangeLog, chosen: Size? = none) -> Text {
   proved require log.is_of(layout), (chosen else 0) < layout.machines.size
 
-  found = episodes.find(layout, log)
-  style = Style.new(log.start.second(), log.end.second(), log.start.offset)
-  counted = chosen else (layout.machines.size - 1)
-  is_routine = if chosen is none {
-    List.filled(found.size, false)
-  } else {
-    routine.mark(found, layout, counted)
-  }
-
-  report = Report { layout, log, episodes: found, is_routine, counted, style }
-
+  report = Report.new(layout, log, chosen)
   var out = ""
   report.add_heading(edit out)
-  if found.is_empty() { return "{out}\nThe log has no stopped seconds to trace.\n" }
+  if report.episodes.is_empty() { return "{out}\nThe log has no stopped seconds to trace.\n" }
   report.add_episodes(edit out)
   report.add_tables(edit out)
   out

@@ -2,10 +2,11 @@
 
 import ./changes { ChangeLog }
 import ./episodes {
-  Effect, Episode, explained_at, follow_the_rules, line_as_given, seconds_at, seconds_in,
+  Effect, Episode, explained_at, follow_the_rules, hold_the_logged_time, line_as_given, seconds_at,
+  seconds_in,
 }
 import ./layout { Layout }
-import ./stops { Stop, stop_seconds }
+import ./stops { State, Stop, stop_seconds }
 
 // A machine's stopped seconds, by what they're blamed on.
 pub data Downtime { own_faults: Size = 0, other_faults: Size = 0, unexplained: Size = 0 }
@@ -102,6 +103,7 @@ pub fn losses(episodes: [Episode], layout: Layout, log: ChangeLog, machine: Size
   claim result.unexplained == unexplained_at(episodes, machine)
   claim result.total == result.unexplained + explained_at(episodes, machine)
 
+  proof hold_the_logged_time(episodes, layout, log, machine)
   Losses {
     total: episodes.sum(episode => episode.seconds_at(machine)),
     unexplained: episodes.sum(episode => if episode.is_fault() {
@@ -115,9 +117,32 @@ pub fn losses(episodes: [Episode], layout: Layout, log: ChangeLog, machine: Size
 // A machine's seconds in routine episodes.
 pub data Waits { starved: Size = 0, blocked: Size = 0 }
 
+// The seconds that a machine spent in this state in the routine episodes.
+pub spec fn routine_seconds(
+  episodes: [Episode],
+  is_routine: [Bool],
+  machine: Int,
+  state: State,
+) -> Int {
+  range_list(0, min(episodes.size, is_routine.size))
+    .sum(at => if is_routine[at] { seconds_in(episodes[at].effects, machine, state) } else { 0 })
+}
+
 pub fn routine_waits(episodes: [Episode], is_routine: [Bool], machines: Size) -> List<Waits> {
+  proved require is_routine.size == episodes.size
+  claim result.size == machines
+  claim every machine, waits in result {
+    waits.starved == routine_seconds(episodes, is_routine, machine, :starved)
+      and waits.blocked == routine_seconds(episodes, is_routine, machine, :blocked)
+  }
+
   var by_machine = List.filled(machines, Waits {})
   for at, episode in episodes {
+    invariant every machine, waits in by_machine {
+      waits.starved == routine_seconds(episodes[..at], is_routine, machine, :starved)
+        and waits.blocked == routine_seconds(episodes[..at], is_routine, machine, :blocked)
+    }
+
     if is_routine[at] { add_waits(edit by_machine, episode.effects) }
   }
 
@@ -125,9 +150,23 @@ pub fn routine_waits(episodes: [Episode], is_routine: [Bool], machines: Size) ->
 }
 
 fn add_waits(edit by_machine: List<Waits>, effects: [Effect]) {
-  for effect in effects {
+  claim by_machine.size == (old by_machine).size
+  claim every machine, waits in by_machine {
+    waits.has_gained((old by_machine)[machine], machine, effects)
+  }
+
+  for at, effect in effects {
+    invariant every machine, waits in by_machine {
+      waits.has_gained((old by_machine)[machine], machine, effects[..at])
+    }
+
     edit waits = by_machine[effect.machine]
     if effect.span.state == :starved { waits.starved += effect.span.seconds() }
     if effect.span.state == :blocked { waits.blocked += effect.span.seconds() }
   }
+}
+
+spec fn Waits.has_gained(self, before: Waits, machine: Int, effects: [Effect]) -> Bool {
+  @starved == before.starved + seconds_in(effects, machine, :starved)
+    and @blocked == before.blocked + seconds_in(effects, machine, :blocked)
 }

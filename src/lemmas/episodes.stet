@@ -243,3 +243,21 @@ proof fn episode_begins_with_its_fault(line: [History], effects: [Effect], episo
 
   claim episode.start() == episode.cause.start
 }
+
+// Rule 1's sum, of one machine as the log has it.
+pub proof fn hold_the_logged_time(
+  episodes: [Episode],
+  layout: Layout,
+  log: ChangeLog,
+  machine: Int,
+) {
+  require log.is_of(layout), follow_the_rules(episodes, line_as_given(layout, log))
+  require 0 <= machine < log.machines.size
+  claim episodes.sum(episode => seconds_at(episode.effects, machine))
+    == log.machines[machine].stops.sum(stop => stop.end - stop.start)
+
+  line = line_as_given(layout, log)
+  prove line[machine].stops == log.machines[machine].stops
+  prove episodes.sum(episode => seconds_at(episode.effects, machine))
+    == line[machine].stops.sum(stop => stop.end - stop.start)
+}
