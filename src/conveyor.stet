@@ -296,6 +296,7 @@ pub fn link(
       }
     }
 
+    // The faults so far are there, each of them whole.
     invariant every span: Span {
       if span.state == :fault {
         spans.has(span) == (span.is_whole_stop(machine, stops) and span.origin.stop < index)

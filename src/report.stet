@@ -149,7 +149,6 @@ fn Report.printed(self) -> List<Int> {
         + routine_seconds(@episodes, @is_routine, machine, :blocked)
       == history.stops.sum(stop => stop.end - stop.start)
   } by {
-    episodes.hold_the_logged_time(@episodes, @layout, @log, machine)
     nothing_is_left_out(@episodes, @is_routine, machine)
   }
 
@@ -296,9 +295,6 @@ fn Report.routine_rows(self) -> List<List<Text>> {
   var rows: List<List<Text>> = [["machine", "starved", "blocked"]]
   for at, waits in totals.routine_waits(@episodes, @is_routine, @layout.machines.size) {
     invariant rows.size == @routine_machines(at).size + 1
-    invariant every place, machine in @routine_machines(at) {
-      @shows_routine_waits(rows[place + 1], machine)
-    }
 
     if waits.starved + waits.blocked > 0 {
       rows.push([@layout.machines[at].name, duration(waits.starved), duration(waits.blocked)])

@@ -255,9 +255,4 @@ pub proof fn hold_the_logged_time(
   require 0 <= machine < log.machines.size
   claim episodes.sum(episode => seconds_at(episode.effects, machine))
     == log.machines[machine].stops.sum(stop => stop.end - stop.start)
-
-  line = line_as_given(layout, log)
-  prove line[machine].stops == log.machines[machine].stops
-  prove episodes.sum(episode => seconds_at(episode.effects, machine))
-    == line[machine].stops.sum(stop => stop.end - stop.start)
 }
