@@ -1,6 +1,6 @@
 # firststop
 
-On a packing line, one jam soon leaves every machine standing still. `firststop` traces each stoppage back to the machine that started it, and ranks the original faults by the output lost at the line's end.
+On a packing line, one jam soon leaves every machine standing still. `firststop` traces each stoppage back to the machine that started it, and ranks the original faults by the output lost at the line's end, or at a machine that you choose.
 
     stet build
     tmp/main examples/line.csv examples/changes.csv
@@ -42,7 +42,7 @@ prints
       packer        1m30s         3m40s          20s  5m30s
 
 ## Input
-`firststop LINE CHANGES [--end TIME]` takes two CSV files with headers. CHANGES may be `-`, for standard input.
+`firststop LINE CHANGES [--end TIME] [--at MACHINE]` takes two CSV files with headers. CHANGES may be `-`, for standard input.
 
 **LINE** has a row for each machine, from first to last.
 
@@ -66,7 +66,56 @@ A fault that began with no reason takes the first reason in that machine's follo
 
 The log ends at its last change. If a machine is still stopped then, say when the shift ended, as in `--end "2027-01-06 14:00:00"`.
 
-It exits with 1 for a mistake in a file, 2 for a wrong command line or a file it can't read, and 3 if it couldn't write the report.
+It exits with 1 for a mistake in a file, 2 for a wrong command line (such as a MACHINE that isn't exactly a name in LINE) or a file it can't read, and 3 if it couldn't write the report.
+
+## When one machine sets the pace
+On most lines the faster machines stop and start all day around the slowest one, and catch up after a short jam. Counting the last machine's stops then overstates the loss, and buries the faults among those waits. So use `--at` with the slowest machine, even if that's the last. The report's heading has a note whenever a machine is slower than the one where losses are counted.
+
+Here the filler makes 60 items a minute and the packer 90. Without `--at`, the total is 375 items, and a film fault that never stopped the filler is charged 120 of them.
+
+    tmp/main examples/uneven_line.csv examples/uneven_changes.csv --at filler
+
+prints
+
+    Line: filler > packer
+    Log:  2027-01-06 08:00:00 to 2027-01-06 08:21:40
+
+    Episode 1: packer fault (film), 0.0 items lost
+      08:02:00 to 08:03:20     1m20s  packer  fault
+
+    Episode 2: filler fault (jam), 60.0 items lost
+      08:10:00 to 08:11:00     1m00s  filler  fault
+      08:10:20 to 08:11:10       50s  packer  starved by filler
+
+    Episode 3: packer fault (door), 40.0 items lost
+      08:20:00 to 08:21:30     1m30s  packer  fault
+      08:21:00 to 08:21:40       40s  filler  blocked by packer
+
+    Original faults, by output lost at filler
+      rank         items lost  time lost  lasted  episode  started   machine  reason
+      1                  60.0      1m00s   1m00s        2  08:10:00  filler   jam
+      2                  40.0        40s   1m30s        3  08:20:00  packer   door
+      3                   0.0         0s   1m20s        1  08:02:00  packer   film
+      unexplained         0.0         0s
+      total             100.0      1m40s
+
+    Stopped time, by machine
+      machine  own faults  other faults  unexplained  total
+      filler        1m00s           40s           0s  1m40s
+      packer        2m50s           50s          30s  4m10s
+
+    Routine waits, which are part of the unexplained time
+      machine  starved  blocked
+      packer       30s       0s
+
+The output lost is then the time that MACHINE stood still, in any state, at its rate. A fault that never stopped it is still listed and ranked. Blame is traced just as it is without `--at`.
+
+With `--at`, an unexplained episode is *routine* if all of these hold. Its first machine is the one whose wait had no cause found.
+1. Some machine on the side that it waited for has a strictly lower rate: anywhere upstream if it was starved, or downstream if it was blocked.
+2. Its seconds in the episode, all parts together, are no more than its delay for the conveyor on that side.
+3. The episode has no second of MACHINE's.
+
+Routine episodes aren't printed or numbered. Their seconds stay unexplained in the table by machine, and the last table adds them up, with the waits that they caused.
 
 ## How blame is decided
 - A machine's own fault is an original fault.
@@ -75,19 +124,20 @@ It exits with 1 for a mistake in a file, 2 for a wrong command line or a file it
 - If several stops can be felt, they're blamed in the order they happened, each for as long as it lasted, and the longest for what's left. So a stumble at the restart doesn't take the blame for the jam before it. This is an estimate, since the log doesn't say how full a conveyor was.
 - If none can be felt, the wait is *unexplained*, and so are the waits that it causes.
 - Once a wait has had a second with no cause found, the rest of it is linked only in seconds when the neighbor is itself stopped, by a fault or a wait of the same kind. Its other seconds stay unexplained, whatever the delay, until the waiting machine changes state. So a one-second fault in the middle of such a wait gets one second. Being linked to a neighbor's unexplained wait doesn't set this off.
-- The output lost is the time that the last machine stood still, at that machine's rate.
+- The output lost is the time that the last machine, or the one that `--at` names, stood still, at that machine's rate.
 
 ## Limits
 - Blame is given to seconds, and not to whole waits. So a wait's later seconds can go to a fault that began during it.
 - Overlapping faults share no seconds. A machine's own fault keeps its seconds, and each second of a wait goes to just one stop.
-- Loss is at the last machine's rate even if another machine is slower, and includes any logged waits for a slower neighbor.
+- Without `--at`, loss is at the last machine's rate even if another machine is slower, and includes any logged waits for a slower neighbor. The same goes for a machine that `--at` names, if it isn't the slowest.
+- A log can't show why a machine waited. So a short unlogged stop can pass as routine, and a long routine wait is still listed.
 - A stop that a conveyor absorbed keeps its turn. If a wait begins while it can still be felt, it's blamed first, for up to its own length.
 - Each second has the state of the machine's last change in it. So a stop that starts and ends within one second is dropped, and can't explain a wait.
 - A clock change in a log without offsets isn't noticed. The times are read as written.
 - A quoted cell may span lines. So two ditto marks (`"`) make one cell of the rows between them.
 
 ## What's proved, and what's tested
-The proofs start from the rows that were read from the two files, and end at the episodes and the cells of the report's two tables. src/rules.stet states the rules about episodes. For any files that are accepted, these are proved:
+The proofs start from the rows that were read from the two files, and end at the episodes and the cells of the report's tables. src/rules.stet states the rules about episodes. For any files that are accepted, these are proved:
 - A machine's stops are just the seconds in which its rows have it stopped, in the state that was logged, up to the log's end. Each second has the state of the last change in it, so a stop within one second, or one that starts as the log ends, isn't counted.
 - A conveyor's delay is the measured one, or else the fewest whole seconds in which the waiting machine can empty or fill it. Blame is traced with these delays and stops.
 - Every stopped second is in exactly one episode, a fault's or an unexplained one, and no running second is in any.
@@ -97,14 +147,17 @@ The proofs start from the rows that were read from the two files, and end at the
 - A wait is only put down to no cause if the neighbor has no fault, and no wait of the same kind, that can still be felt. Once a wait has had such a second, the rest of it is linked in just the seconds when the neighbor has one going on.
 - A fault that begins while its neighbor is already waiting with no cause found never gets more of that wait than it lasted.
 - Episodes are in the order that they began. Each fault has one episode and one place in the ranking, which is in order of time lost, and earliest first in a tie.
-- In the ranking, the faults' time lost and the unexplained time add up to the total, which is the time that the last machine stood still. Each figure for items is that row's time at the last machine's rate, to the nearest tenth.
-- In the table by machine, each row adds up, and its own faults and its total are as the log has them.
+- In the ranking, the faults' time lost and the unexplained time add up to the total, which is the time that the machine where losses are counted stood still. That's the one that `--at` names, or else the last. Each figure for items is that row's time at that machine's rate, to the nearest tenth.
+- In the table by machine, each row adds up, and its own faults and its total are as the log has them. Its cells are the same with `--at` or without it.
+- With `--at`, an episode is set aside just when it meets the three conditions for being routine. Without it, none is.
+- The episodes that are left to print have every fault, and all of the time lost. For each machine, its seconds in them and in the routine table add up to the time that it stood still.
+- The routine table has a row for just the machines with a second in a routine episode, in line order, with their starved and blocked seconds in those episodes.
 
 These are only tested:
 - The command line, and reading the files into rows: CSV, times, numbers and states, which machine a row is about, whether the log is newest first, that a measured delay replaces the capacity, and which files are refused. Generated logs in time order give the same report upside down.
 - A fault's reason, and whether a repeated state continues a stop or starts a new one. Both are compared with a model, and generated logs give the same report when their reasons are entered late.
 - Which stop is blamed when several can be felt, which can decide the ranking. That's compared with a second-by-second model, and generated cases check that a short stop doesn't take a long one's loss.
-- The rest of the report: its heading and notes, the episodes' text, the ranking's columns other than the two losses, lining up the tables, and printing. Whole reports on generated lines are compared with a model's.
-- That the method fits a real line. On simulated lines whose items really move, each jam that overlaps no other gets just the time that it cost. Their conveyors start full, and their machines all have one speed, or get slower toward one end. Overlapping jams are only tried at one speed. Each one's cost is checked on a line of two machines, and otherwise only their total.
+- The rest of the report: its heading and notes, the episodes' text and numbers, the ranking's title and its columns other than the two losses, whether the routine table is shown, lining up the tables, and printing. Whole reports on generated lines, with `--at` and without, are compared with a model's.
+- That the method fits a real line. On simulated lines whose items really move, each jam that overlaps no other gets just the time that it cost. Their conveyors start full, and their machines all have one speed, or get slower toward one end. Overlapping jams are only tried at one speed. Each one's cost is checked on a line of two machines, and otherwise only their total. With a slow machine between two faster ones, the total at that machine is within an item of the output that's missing.
 
-Overflow and indexes are checked as the program runs, and the proofs say nothing of a run that such a check stops. A million state changes on 20 machines take about a second and 175 MB.
+Overflow and indexes are checked as the program runs, and the proofs say nothing of a run that such a check stops. A million state changes on 20 machines take about a second and 170 to 210 MB.

@@ -22,7 +22,7 @@ README.md gives the rule for each.
 | A one-second fault during a wait that had already begun was charged 601 items | Mended: it gets its own length |
 | A log that's newest first got its ties backward | Mended: it's read from the bottom up |
 | A reason that's entered late split a fault | Mended: it's one fault |
-| Lost output is at the last machine's rate, even if another is slower | As built |
+| Lost output is at the last machine's rate, even if another is slower | As built, and `--at` has since been added for it |
 | Clocks that go back aren't noticed in a log without offsets | As built |
 | Two ditto marks (`"`) swallow the rows between them | As built |
 | A fault within one second is dropped | As built |

@@ -5,6 +5,8 @@ import server/scenarios { CommandResult, run_command, write_file }
 const example_line: [u8] = embed "../examples/line.csv"
 const example_changes: [u8] = embed "../examples/changes.csv"
 const example_report: [u8] = embed "../examples/report.txt"
+const uneven_line: [u8] = embed "../examples/uneven_line.csv"
+const uneven_changes: [u8] = embed "../examples/uneven_changes.csv"
 
 const header = "time,machine,state,reason\n"
 
@@ -15,7 +17,7 @@ fn with_tool(scene: fn()) {
     ("pair.csv", "machine,rate,capacity\nfiller,60,10\npacker,7.5\n"),
     ("long.csv", "machine,rate,capacity,delay\nfiller,60,600,\npacker,60,0,\n"),
     ("three.csv", "machine,rate,capacity,delay\nfiller,60,120,\ncapper,60,30,\npacker,60,0,\n"),
-    ("uneven.csv", "machine,rate,capacity,delay\nfiller,60,90,\npacker,90,0,\n"),
+    ("uneven.csv", uneven_line),
   ]
 
   scenarios.run(main, autostart: false, files: files, scene)
@@ -406,23 +408,6 @@ test "a reason can be entered at the restart, in a log that's newest first" with
   })
 }
 
-const uneven_log = """
-  time,machine,state,reason
-  2027-01-06 08:00:00,filler,running,
-  2027-01-06 08:00:00,packer,starved,
-  2027-01-06 08:00:30,packer,running,
-  2027-01-06 08:02:00,packer,fault,film
-  2027-01-06 08:03:20,packer,running,
-  2027-01-06 08:10:00,filler,fault,jam
-  2027-01-06 08:10:20,packer,starved,
-  2027-01-06 08:11:00,filler,running,
-  2027-01-06 08:11:10,packer,running,
-  2027-01-06 08:20:00,packer,fault,door
-  2027-01-06 08:21:00,filler,blocked,
-  2027-01-06 08:21:30,packer,running,
-  2027-01-06 08:21:40,filler,running,
-  """
-
 test "the heading says if a machine is slower than the last" with scenarios {
   with_tool(() => {
     report = """
@@ -459,7 +444,8 @@ test "the heading says if a machine is slower than the last" with scenarios {
 
       """
 
-    expect run_command("uneven.csv -", input: uneven_log) == CommandResult { stdout: report }
+    expect run_command("uneven.csv -", input: uneven_changes.utf8_lossy())
+      == CommandResult { stdout: report }
   })
 }
 
@@ -533,7 +519,7 @@ test "--at sets a routine wait aside, and numbers the other episodes without gap
 
       """
 
-    expect run_command("uneven.csv - --at filler", input: uneven_log)
+    expect run_command("uneven.csv - --at filler", input: uneven_changes.utf8_lossy())
       == CommandResult { stdout: report }
   })
 }
@@ -870,7 +856,7 @@ test "a mistake names its file and its line, and nothing is reported" with scena
 test "--at has to match a machine's name exactly" with scenarios {
   with_tool(() => {
     name = each("Filler", "fill", "füller", "0", `12"`)
-    expect run_command("uneven.csv - --at '{name}'", input: uneven_log)
+    expect run_command("uneven.csv - --at '{name}'", input: uneven_changes.utf8_lossy())
       == refusal(2, "--at: the line has no machine \"{name}\"")
   })
 }

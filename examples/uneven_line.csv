@@ -1,0 +1,3 @@
+machine,rate,capacity,delay
+filler,60,90,
+packer,90,0,
