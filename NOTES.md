@@ -1,7 +1,7 @@
 # Notes
 
 ## Open questions about the spec
-None.
+- Should `--flicker` also set aside a flicker that cost output? Its ticket makes every short enough unexplained episode routine, but rule 10 says that no lost output is hidden, and the ticket doesn't name that rule. So rule 10 is kept: an episode with a second of the machine where losses are counted is still printed. Without `--at`, that includes every flicker of the last machine's. To set those aside too, rule 10 would have to change.
 
 ## Rules that must always hold
 1. Every second that a machine stood still is counted exactly once, for one original fault or as unexplained. No second of running is counted.
@@ -15,6 +15,8 @@ None.
 9. The report is the same whether a fault's reason is on its first row or is entered later in that fault.
 10. Setting routine waits aside never hides a fault or any lost output. Each stopped second is in exactly one printed episode or else counted once in the routine table.
 11. `--at` changes no blame: the table of stopped time by machine is the same with it or without it.
+12. `--flicker` changes no blame: the table of stopped time by machine is the same with it or without it.
+13. Without `--flicker`, no episode is routine just for being short.
 
 ## Other rules
 - A machine counts as running until its first row. The report notes one that has no rows, or is still stopped at the end.
@@ -33,3 +35,5 @@ None.
 - The routine table has a row for each machine with a second in a routine episode, in line order, and is left out if there are none. If every episode is routine, the tables follow the heading.
 - A wait that's cut off by the log's end is routine or not by the seconds that it has. Seconds of the same wait that went to another episode don't count.
 - The name after `--at` isn't trimmed. It's checked once LINE has been read, so a wrong one is reported before any mistake in CHANGES.
+- With `--flicker SECONDS`, an unexplained episode is also routine if its first machine's seconds in it are no more than SECONDS, and it has no second of the machine where losses are counted. Without `--at`, only those are routine.
+- SECONDS is written in digits alone, with no sign or spaces, and may be of any size. A wrong one is reported before any mistake in a file.
