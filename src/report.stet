@@ -8,7 +8,7 @@ import ./changes { ChangeLog }
 import ./clock { Style, duration, shows_duration }
 import ./episodes { Effect, Episode, follow_the_rules, line_as_given, seconds_at }
 import ./layout { Layout, Machine, Rate }
-import ./routine
+import ./routine { Grounds }
 import ./stops { stop_seconds }
 import ./totals { routine_seconds, unexplained_at }
 
@@ -23,27 +23,22 @@ type Report {
   claim @counted < @layout.machines.size
   claim @log.is_of(@layout) and follow_the_rules(@episodes, line_as_given(@layout, @log))
   claim @is_routine.size == @episodes.size and every at, episode in @episodes {
-    if @is_routine[at] { routine.is_routine(episode, @layout.machines, @counted) }
+    if @is_routine[at] { routine.is_harmless(episode, @counted) }
   }
 
-// Losses are counted at the chosen machine, or else at the last. Routine waits are only set aside
-// if one was chosen.
-fn Report.new(layout: Layout, log: ChangeLog, chosen: Size?) -> Report {
+// Losses are counted at the chosen machine, or else at the last. Waits that keep pace are only set
+// aside if one was chosen.
+fn Report.new(layout: Layout, log: ChangeLog, chosen: Size?, flicker: Size?) -> Report {
   proved require log.is_of(layout), (chosen else 0) < layout.machines.size
+  spec asked = Grounds { pace: chosen is not none, flicker }
   claim result.counted == (chosen else (layout.machines.size - 1))
   claim every at, episode in result.episodes {
-    result.is_routine[at]
-      == (chosen is some(machine) and routine.is_routine(episode, layout.machines, machine))
+    result.is_routine[at] == routine.is_routine(episode, layout.machines, result.counted, asked)
   }
 
   found = episodes.find(layout, log)
   counted = chosen else (layout.machines.size - 1)
-  is_routine = if chosen is none {
-    List.filled(found.size, false)
-  } else {
-    routine.mark(found, layout, counted)
-  }
-
+  is_routine = routine.mark(found, layout, counted, Grounds { pace: chosen is not none, flicker })
   style = Style.new(log.start.second(), log.end.second(), log.start.offset)
   Report { layout, log, episodes: found, is_routine, counted, style }
 }
@@ -261,10 +256,10 @@ fn Report.downtime_rows(self) -> List<List<Text>> {
 }
 
 // Rule 11.
-pub proof fn at_changes_no_blame(layout: Layout, log: ChangeLog, chosen: Size) {
+pub proof fn at_changes_no_blame(layout: Layout, log: ChangeLog, chosen: Size, flicker: Size?) {
   require log.is_of(layout), chosen < layout.machines.size
-  claim if Report.new(layout, log, chosen) returns with_at
-      and Report.new(layout, log, none) returns without {
+  claim if Report.new(layout, log, chosen, flicker) returns with_at
+      and Report.new(layout, log, none, flicker) returns without {
     with_at.downtime_rows() == without.downtime_rows()
   }
 }
@@ -316,11 +311,11 @@ fn Report.add_tables(self, edit out: Text) {
   }
 }
 
-// `chosen` is the position of the machine that --at names.
-pub fn write(layout: Layout, log: ChangeLog, chosen: Size? = none) -> Text {
+// `chosen` is the position of the machine that --at names, and `flicker` is --flicker's seconds.
+pub fn write(layout: Layout, log: ChangeLog, chosen: Size? = none, flicker: Size? = none) -> Text {
   proved require log.is_of(layout), (chosen else 0) < layout.machines.size
 
-  report = Report.new(layout, log, chosen)
+  report = Report.new(layout, log, chosen, flicker)
   var out = ""
   report.add_heading(edit out)
   if report.episodes.is_empty() { return "{out}\nThe log has no stopped seconds to trace.\n" }

@@ -127,6 +127,13 @@ fn model_is_routine(line: [Station], stretches: [Stretch], first: Stretch, count
     and not stretches.any(it => it.origin == first.origin and it.machine == counted)
 }
 
+fn model_is_flicker(stretches: [Stretch], first: Stretch, counted: Int, limit: Size) -> Bool {
+  episode = stretches.filter(it => it.origin == first.origin)
+  first.letter != 'f'
+    and seconds_where(episode, first.machine, _ => true) <= limit
+    and episode.all(it => it.machine != counted)
+}
+
 fn model_routine_table(line: [Station], routine: [Stretch]) -> List<Text> {
   if routine.is_empty() { return [] }
   var lines: List<Text> = [
@@ -144,7 +151,7 @@ fn model_routine_table(line: [Station], routine: [Stretch]) -> List<Text> {
 }
 
 // The report's lines, without the blank ones or the spaces that line up the columns.
-fn model_report(line: [Station], chosen: Size?) -> List<Text> {
+fn model_report(line: [Station], chosen: Size?, flicker: Size?) -> List<Text> {
   counted = chosen else (line.size - 1)
   stretches = model_stretches(line)
   var lines: List<Text> = [
@@ -164,7 +171,8 @@ fn model_report(line: [Station], chosen: Size?) -> List<Text> {
   var firsts = List<(Stretch, Int)>(), routine = List<Stretch>()
   for at, first in stretches {
     if stretches[..at].any(earlier => earlier.origin == first.origin) { continue }
-    if chosen is not none and model_is_routine(line, stretches, first, counted) {
+    if (chosen is not none and model_is_routine(line, stretches, first, counted))
+        or (flicker is some(limit) and model_is_flicker(stretches, first, counted, limit)) {
       routine.append(stretches.filter(it => it.origin == first.origin))
       continue
     }
@@ -214,14 +222,26 @@ fn model_report(line: [Station], chosen: Size?) -> List<Text> {
 
 test "the report on two files is the model's, whatever the rates and conveyors" (seed: u64) {
   has_at = each(false, true)
+  has_flicker = each(false, true)
   var rng = random.new(seed)
   line = random_line(edit rng)
   parsed = layout.parse(line_file(line))
   log = changes.parse(changes_file(line, edit rng), parsed)
   chosen: Size? = if has_at { rng.below(line.size) } else { none }
-  text = write(parsed, log, chosen)
+  flicker: Size? = if has_flicker { rng.below(12) } else { none }
+  text = write(parsed, log, chosen, flicker)
   printed = text.lines().filter(row => not row.is_blank()).map(row => row.words().list().join(" "))
-  expect printed == model_report(line, chosen)
+  expect printed == model_report(line, chosen, flicker)
+}
+
+test "a limit of 0 for flickers changes nothing in the report" (seed: u64) {
+  has_at = each(false, true)
+  var rng = random.new(seed)
+  line = random_line(edit rng)
+  parsed = layout.parse(line_file(line))
+  log = changes.parse(changes_file(line, edit rng), parsed)
+  chosen: Size? = if has_at { rng.below(line.size) } else { none }
+  expect write(parsed, log, chosen, 0) == write(parsed, log, chosen)
 }
 
 // `time` is in halves of a second, and `hours_ahead` is the offset that it's written with.

@@ -1,22 +1,49 @@
-// Picks out the routine waits: those of a machine that's only keeping pace with a slower one.
+// Picks out the routine waits: those of a machine that's only keeping pace with a slower one, and
+// a sensor's flickers.
 
 import ./episodes { Episode, seconds_at }
 import ./layout { Layout, Machine, Rate }
 
+// The grounds on which an episode can be routine.
+pub data Grounds {
+  pace: Bool = false,     // whether keeping pace is one
+  flicker: Size? = none,  // the most seconds that pass as a flicker
+}
+
+// Rule 10, whatever the grounds. It isn't a fault, and the machine where losses are counted didn't
+// stop.
+pub spec fn is_harmless(episode: Episode, counted: Int) -> Bool {
+  episode.cause.state != :fault and seconds_at(episode.effects, counted) == 0
+}
+
 // The episode's first machine waited for a side of the line that has a slower machine, for no
-// longer than the delay on that side, and the machine where losses are counted didn't stop.
-pub spec fn is_routine(episode: Episode, machines: [Machine], counted: Int) -> Bool {
+// longer than the delay on that side.
+spec fn keeps_pace(episode: Episode, machines: [Machine]) -> Bool {
   at = episode.origin.machine
   if at >= machines.size { return false }
   first = machines[at]
   waited = seconds_at(episode.effects, at)
-  seconds_at(episode.effects, counted) == 0 and match episode.cause.state {
+  match episode.cause.state {
     :fault => false
     :starved => waited <= first.upstream_delay
       and any other in 0..at { machines[other].rate < first.rate }
     :blocked => waited <= first.downstream_delay
       and any other in at + 1..machines.size { machines[other].rate < first.rate }
   }
+}
+
+spec fn is_flicker(episode: Episode, flicker: Size?) -> Bool {
+  flicker is some(longest) and seconds_at(episode.effects, episode.origin.machine) <= longest
+}
+
+pub spec fn is_routine(
+  episode: Episode,
+  machines: [Machine],
+  counted: Int,
+  grounds: Grounds,
+) -> Bool {
+  is_harmless(episode, counted)
+    and ((grounds.pace and keeps_pace(episode, machines)) or is_flicker(episode, grounds.flicker))
 }
 
 // Returns whether each rate comes after a lower one.
@@ -36,19 +63,21 @@ fn follow_lower(rates: [Rate]) -> List<Bool> {
 }
 
 // Returns whether each episode is routine.
-pub fn mark(episodes: [Episode], layout: Layout, counted: Size) -> List<Bool> {
+pub fn mark(episodes: [Episode], layout: Layout, counted: Size, grounds: Grounds) -> List<Bool> {
   claim result.size == episodes.size
   claim every at, episode in episodes {
-    result[at] == is_routine(episode, layout.machines, counted)
+    result[at] == is_routine(episode, layout.machines, counted, grounds)
   }
 
   rates = layout.machines.map(machine => machine.rate)
   has_slower_upstream = follow_lower(rates)
   has_slower_downstream = follow_lower(rates.reversed()).reversed()
   episodes.map(episode => {
+    if episode.is_fault() or episode.seconds_at(counted) != 0 { return false }
     first = episode.origin.machine
     waited = episode.seconds_at(first)
-    episode.seconds_at(counted) == 0 and match episode.cause.state {
+    if grounds.flicker is some(longest) and waited <= longest { return true }
+    grounds.pace and match episode.cause.state {
       :fault => false
       :starved => has_slower_upstream[first] and waited <= layout.machines[first].upstream_delay
       :blocked => has_slower_downstream[first] and waited <= layout.machines[first].downstream_delay

@@ -2,7 +2,12 @@ import ./changes
 
 // Each row is a second after 08:00, a machine and its state. The machines are m0, m1 and so on, and
 // every conveyor's delay is 10 seconds.
-fn marks(rates: [Int], counted: Size, rows: [(Int, Str)]) -> List<Bool> {
+fn marks(
+  rates: [Int],
+  counted: Size,
+  rows: [(Int, Str)],
+  grounds: Grounds = Grounds { pace: true },
+) -> List<Bool> {
   var line_file = "machine,rate,capacity,delay\n", log_file = "time,machine,state\n"
   for at, rate in rates { line_file.add("m{at},{rate},,10\n") }
   for (second, change) in rows {
@@ -10,7 +15,7 @@ fn marks(rates: [Int], counted: Size, rows: [(Int, Str)]) -> List<Bool> {
   }
 
   line = layout.parse(line_file)
-  mark(episodes.find(line, changes.parse(log_file, line)), line, counted)
+  mark(episodes.find(line, changes.parse(log_file, line)), line, counted, grounds)
 }
 
 test "a routine wait has a slower machine somewhere on the side that it waits for" {
@@ -47,4 +52,28 @@ test "a wait that stops the machine where losses are counted isn't routine" {
 
 test "a fault isn't routine, however short" {
   expect marks([60, 90, 60], 0, [(0, "m1,fault"), (1, "m1,running")]) == [false]
+}
+
+test "a flicker is routine up to the limit, whatever the rates, the delays and the neighbors" {
+  wait = each("m0,starved", "m0,blocked", "m2,starved", "m2,blocked")
+  limit = each(0, 14, 15, 16)
+  grounds = Grounds { pace: each(false, true), flicker: limit }
+  expect marks([60, 60, 60], 1, [(0, wait), (15, "m1,running")], grounds) == [limit >= 15]
+}
+
+test "a wait that keeps pace is only routine if that's one of the grounds" {
+  pace = each(false, true)
+  rows: [(Int, Str)] = [(0, "m1,starved"), (5, "m1,running")]
+  expect marks([60, 90], 0, rows, Grounds { pace, flicker: each(0, 4) }) == [pace]
+}
+
+test "a flicker isn't routine if it, or a wait that it caused, lost output" {
+  counted = each(0, 1, 2)
+  rows: [(Int, Str)] = [(0, "m1,starved"), (1, "m2,starved"), (2, "m1,running"), (9, "m2,running")]
+  expect marks([60, 60, 60], counted, rows, Grounds { flicker: 2 }) == [counted == 0]
+}
+
+test "a short fault isn't a flicker" {
+  rows: [(Int, Str)] = [(0, "m0,fault"), (1, "m0,running")]
+  expect marks([60, 60], 1, rows, Grounds { flicker: 5 }) == [false]
 }
