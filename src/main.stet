@@ -1,4 +1,4 @@
-// firststop LINE CHANGES [--end TIME] [--at MACHINE]
+// firststop LINE CHANGES [--end TIME] [--at MACHINE] [--flicker SECONDS]
 
 import cli
 import io
@@ -15,10 +15,15 @@ data Options {
   changes: cli.FileOrDash,  // CSV of time,machine,state,reason, or - for standard input
   end: Text?,               // when the log ends, if that's after its last change
   at: Text?,                // count losses at this machine, and set routine waits aside
+  flicker: Text?,           // set aside unexplained waits up to this long, if they lost no output
 }
 
 Options is cli.Cli {
-  line as "LINE", changes as "CHANGES", end as "--end TIME", at as "--at MACHINE"
+  line as "LINE",
+  changes as "CHANGES",
+  end as "--end TIME",
+  at as "--at MACHINE",
+  flicker as "--flicker SECONDS"
 }
 
 type Failure { exit_code: u8, message: LogLine }
@@ -45,6 +50,15 @@ fn read_end(option: Text?) -> Time? {
   }
 }
 
+// No log is as long as the largest Size, so any larger number sets the same episodes aside.
+fn read_flicker(option: Text?) -> Size? {
+  written = try option
+  written.bytes.parse_size_clamped() else fail Failure {
+    exit_code: 2,
+    message: "--flicker isn't a whole number of seconds, 0 or more",
+  }
+}
+
 // Returns the position of the machine that --at names.
 fn read_at(option: Text?, line: Layout) -> Size? {
   claim if succeeds {
@@ -64,10 +78,11 @@ fn read_at(option: Text?, line: Layout) -> Size? {
 
 fn run(options: Options) {
   end = read_end(options.end)
+  flicker = read_flicker(options.flicker)
   line = read_input(options.line.path(), text => layout.parse(text))
   at = read_at(options.at, line)
   log = read_input(options.changes.path(), text => changes.parse(text, line, end))
-  io.with_stdout(add => add(report.write(line, log, at))) catch e {
+  io.with_stdout(add => add(report.write(line, log, at, flicker))) catch e {
     fail Failure { exit_code: 3, message: "the report is incomplete: {e}" }
   }
 }

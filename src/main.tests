@@ -8,6 +8,14 @@ const example_report: [u8] = embed "../examples/report.txt"
 const uneven_line: [u8] = embed "../examples/uneven_line.csv"
 const uneven_changes: [u8] = embed "../examples/uneven_changes.csv"
 
+const level_line = """
+  machine,rate,capacity,delay
+  filler,60,20,
+  capper,60,20,
+  labeler,60,20,
+  packer,60,0,
+  """
+
 const header = "time,machine,state,reason\n"
 
 fn with_tool(scene: fn()) {
@@ -18,6 +26,7 @@ fn with_tool(scene: fn()) {
     ("long.csv", "machine,rate,capacity,delay\nfiller,60,600,\npacker,60,0,\n"),
     ("three.csv", "machine,rate,capacity,delay\nfiller,60,120,\ncapper,60,30,\npacker,60,0,\n"),
     ("uneven.csv", uneven_line),
+    ("level.csv", level_line),
   ]
 
   scenarios.run(main, autostart: false, files: files, scene)
@@ -807,6 +816,116 @@ test "if every episode is routine, the tables follow the heading" with scenarios
   })
 }
 
+test "--flicker sets aside the waits up to its length, and 0 sets none aside" with scenarios {
+  with_tool(() => {
+    log = """
+      time,machine,state,reason
+      2027-01-06 08:00:00,filler,running,
+      2027-01-06 08:00:00,capper,running,
+      2027-01-06 08:00:00,labeler,running,
+      2027-01-06 08:00:00,packer,running,
+      2027-01-06 08:01:00,filler,starved,
+      2027-01-06 08:01:02,filler,running,
+      2027-01-06 08:02:00,capper,blocked,
+      2027-01-06 08:02:03,capper,running,
+      2027-01-06 08:03:00,capper,starved,
+      2027-01-06 08:03:04,capper,running,
+      2027-01-06 08:04:00,labeler,fault,door
+      2027-01-06 08:04:01,labeler,running,
+      2027-01-06 08:10:00,labeler,fault,jam
+      2027-01-06 08:10:20,packer,starved,
+      2027-01-06 08:11:00,labeler,running,
+      2027-01-06 08:11:10,packer,running,
+      """
+
+    report = """
+      Line: filler > capper > labeler > packer
+      Log:  2027-01-06 08:00:00 to 2027-01-06 08:11:10
+
+      Episode 1: unexplained, capper ran empty, 0.0 items lost
+        08:03:00 to 08:03:04        4s  capper  starved, no cause found upstream
+
+      Episode 2: labeler fault (door), 0.0 items lost
+        08:04:00 to 08:04:01        1s  labeler  fault
+
+      Episode 3: labeler fault (jam), 50.0 items lost
+        08:10:00 to 08:11:00     1m00s  labeler  fault
+        08:10:20 to 08:11:10       50s  packer   starved by labeler
+
+      Original faults, by output lost at packer
+        rank         items lost  time lost  lasted  episode  started   machine  reason
+        1                  50.0        50s   1m00s        3  08:10:00  labeler  jam
+        2                   0.0         0s      1s        2  08:04:00  labeler  door
+        unexplained         0.0         0s
+        total              50.0        50s
+
+      Stopped time, by machine
+        machine  own faults  other faults  unexplained  total
+        filler           0s            0s           2s     2s
+        capper           0s            0s           7s     7s
+        labeler       1m01s            0s           0s  1m01s
+        packer           0s           50s           0s    50s
+
+      Routine waits, which are part of the unexplained time
+        machine  starved  blocked
+        filler        2s       0s
+        capper        0s       3s
+
+      """
+
+    whole_report = """
+      Line: filler > capper > labeler > packer
+      Log:  2027-01-06 08:00:00 to 2027-01-06 08:11:10
+
+      Episode 1: unexplained, filler ran empty, 0.0 items lost
+        08:01:00 to 08:01:02        2s  filler  starved, no cause found upstream
+
+      Episode 2: unexplained, capper backed up, 0.0 items lost
+        08:02:00 to 08:02:03        3s  capper  blocked, no cause found downstream
+
+      Episode 3: unexplained, capper ran empty, 0.0 items lost
+        08:03:00 to 08:03:04        4s  capper  starved, no cause found upstream
+
+      Episode 4: labeler fault (door), 0.0 items lost
+        08:04:00 to 08:04:01        1s  labeler  fault
+
+      Episode 5: labeler fault (jam), 50.0 items lost
+        08:10:00 to 08:11:00     1m00s  labeler  fault
+        08:10:20 to 08:11:10       50s  packer   starved by labeler
+
+      Original faults, by output lost at packer
+        rank         items lost  time lost  lasted  episode  started   machine  reason
+        1                  50.0        50s   1m00s        5  08:10:00  labeler  jam
+        2                   0.0         0s      1s        4  08:04:00  labeler  door
+        unexplained         0.0         0s
+        total              50.0        50s
+
+      Stopped time, by machine
+        machine  own faults  other faults  unexplained  total
+        filler           0s            0s           2s     2s
+        capper           0s            0s           7s     7s
+        labeler       1m01s            0s           0s  1m01s
+        packer           0s           50s           0s    50s
+
+      """
+
+    expect run_command("level.csv - --flicker 3", input: log) == CommandResult { stdout: report }
+    expect run_command("level.csv - --flicker 0", input: log)
+      == CommandResult { stdout: whole_report }
+    expect run_command("level.csv -", input: log) == CommandResult { stdout: whole_report }
+  })
+}
+
+test "--flicker has no upper limit" with scenarios {
+  with_tool(() => {
+    seconds = each("20", "020", "9223372036854775807", "1{"0".repeat(40)}")
+    log = "{header}2027-01-06 08:00:00,capper,starved\n2027-01-06 08:00:20,capper,running\n"
+    report = run_command("level.csv - --flicker {seconds}", input: log).stdout
+    expect not report.contains("Episode")
+    expect report.lines().last() == "  capper       20s       0s"
+  })
+}
+
 test "a log with no stops" with scenarios {
   with_tool(() => {
     expect run_command("pair.csv -", input: "{header}2027-01-06 08:00:00,filler,running").stdout
@@ -858,6 +977,22 @@ test "--at has to match a machine's name exactly" with scenarios {
     name = each("Filler", "fill", "füller", "0", `12"`)
     expect run_command("uneven.csv - --at '{name}'", input: uneven_changes.utf8_lossy())
       == refusal(2, "--at: the line has no machine \"{name}\"")
+  })
+}
+
+test "--flicker has to be a whole number, 0 or more" with scenarios {
+  with_tool(() => {
+    seconds = each("1.5", "2.0", "-1", "+1", "", " 2", "2s", "1e3", "0x2", "1_0", "two", "２")
+    expect run_command("line.csv changes.csv --flicker '{seconds}'")
+      == refusal(2, "--flicker isn't a whole number of seconds, 0 or more")
+  })
+}
+
+test "--flicker is named if its value is missing, and before a mistake in a file" with scenarios {
+  with_tool(() => {
+    result = run_command("changes.csv line.csv {each("--flicker", "--flicker -x", "--flicker x")}")
+    expect result.exit_code == 2 and result.stdout.is_empty()
+    expect result.stderr.contains("--flicker")
   })
 }
 
