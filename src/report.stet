@@ -264,6 +264,20 @@ pub proof fn at_changes_no_blame(layout: Layout, log: ChangeLog, chosen: Size, f
   }
 }
 
+// Rule 12.
+pub proof fn flicker_changes_no_blame(
+  layout: Layout,
+  log: ChangeLog,
+  chosen: Size?,
+  flicker: Size,
+) {
+  require log.is_of(layout), (chosen else 0) < layout.machines.size
+  claim if Report.new(layout, log, chosen, flicker) returns with_flicker
+      and Report.new(layout, log, chosen, none) returns without {
+    with_flicker.downtime_rows() == without.downtime_rows()
+  }
+}
+
 // The machines before `end` that have a second in a routine episode, in line order.
 spec fn Report.routine_machines(self, end: Int) -> [Int] {
   range_list(0, end).filter(
