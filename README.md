@@ -42,7 +42,7 @@ prints
       packer        1m30s         3m40s          20s  5m30s
 
 ## Input
-`firststop LINE CHANGES [--end TIME] [--at MACHINE]` takes two CSV files with headers. CHANGES may be `-`, for standard input.
+`firststop LINE CHANGES [--end TIME] [--at MACHINE] [--flicker SECONDS]` takes two CSV files with headers. CHANGES may be `-`, for standard input.
 
 **LINE** has a row for each machine, from first to last.
 
@@ -66,7 +66,7 @@ A fault that began with no reason takes the first reason in that machine's follo
 
 The log ends at its last change. If a machine is still stopped then, say when the shift ended, as in `--end "2027-01-06 14:00:00"`.
 
-It exits with 1 for a mistake in a file, 2 for a wrong command line (such as a MACHINE that isn't exactly a name in LINE) or a file it can't read, and 3 if it couldn't write the report.
+It exits with 1 for a mistake in a file, 2 for a wrong command line (such as a MACHINE that isn't exactly a name in LINE, or SECONDS that isn't a whole number, 0 or more) or a file it can't read, and 3 if it couldn't write the report.
 
 ## When one machine sets the pace
 On most lines the faster machines stop and start all day around the slowest one, and catch up after a short jam. Counting the last machine's stops then overstates the loss, and buries the faults among those waits. So use `--at` with the slowest machine, even if that's the last. The report's heading has a note whenever a machine is slower than the one where losses are counted.
@@ -117,6 +117,15 @@ With `--at`, an unexplained episode is *routine* if all of these hold. Its first
 
 Routine episodes aren't printed or numbered. Their seconds stay unexplained in the table by machine, and the last table adds them up, with the waits that they caused.
 
+## When sensors flicker
+A gap between bottles can make a sensor report a machine as starved or blocked for a second or two, and each such flicker is an unexplained episode. `--at` only sets it aside if there's a slower machine on that side. So if the report is full of very short unexplained episodes, as it can be on a line of one speed, use `--flicker` with the length of the longest flicker, as in `--flicker 2`. It works with `--at` or without it.
+
+With `--flicker SECONDS`, an unexplained episode is also routine if both of these hold.
+1. Its first machine's seconds in the episode, all parts together, are no more than SECONDS. Rates and delays don't matter, and nor does the length of the waits that it caused.
+2. It lost no output: it has no second of the last machine's, or of the one that `--at` names. So a flicker of that machine's own sensor is still printed.
+
+It's then treated like any routine episode, and is in the last table just once if it's routine on both grounds. Without `--at`, only flickers are routine, and losses are still counted at the last machine. A fault is never a flicker, however short, and `--flicker 0` sets nothing more aside.
+
 ## How blame is decided
 - A machine's own fault is an original fault.
 - A starved machine is linked to a fault or a shortage of the machine before it, and a blocked one to a fault or a backup of the machine after it. The links lead back to an original fault.
@@ -130,7 +139,7 @@ Routine episodes aren't printed or numbered. Their seconds stay unexplained in t
 - Blame is given to seconds, and not to whole waits. So a wait's later seconds can go to a fault that began during it.
 - Overlapping faults share no seconds. A machine's own fault keeps its seconds, and each second of a wait goes to just one stop.
 - Without `--at`, loss is at the last machine's rate even if another machine is slower, and includes any logged waits for a slower neighbor. The same goes for a machine that `--at` names, if it isn't the slowest.
-- A log can't show why a machine waited. So a short unlogged stop can pass as routine, and a long routine wait is still listed.
+- A log can't show why a machine waited. So a short unlogged stop can pass as routine or as a flicker, and a long routine wait is still listed.
 - A stop that a conveyor absorbed keeps its turn. If a wait begins while it can still be felt, it's blamed first, for up to its own length.
 - Each second has the state of the machine's last change in it. So a stop that starts and ends within one second is dropped, and can't explain a wait.
 - A clock change in a log without offsets isn't noticed. The times are read as written.
@@ -148,16 +157,16 @@ The proofs start from the rows that were read from the two files, and end at the
 - A fault that begins while its neighbor is already waiting with no cause found never gets more of that wait than it lasted.
 - Episodes are in the order that they began. Each fault has one episode and one place in the ranking, which is in order of time lost, and earliest first in a tie.
 - In the ranking, the faults' time lost and the unexplained time add up to the total, which is the time that the machine where losses are counted stood still. That's the one that `--at` names, or else the last. Each figure for items is that row's time at that machine's rate, to the nearest tenth.
-- In the table by machine, each row adds up, and its own faults and its total are as the log has them. Its cells are the same with `--at` or without it.
-- With `--at`, an episode is set aside just when it meets the three conditions for being routine. Without it, none is.
+- In the table by machine, each row adds up, and its own faults and its total are as the log has them. Its cells are the same with `--at` or without it, and with `--flicker` or without it.
+- An episode is set aside just when `--at` is given and it meets that option's three conditions, or `--flicker` is given and it meets that option's two. With neither option, none is.
 - The episodes that are left to print have every fault, and all of the time lost. For each machine, its seconds in them and in the routine table add up to the time that it stood still.
 - The routine table has a row for just the machines with a second in a routine episode, in line order, with their starved and blocked seconds in those episodes.
 
 These are only tested:
-- The command line, and reading the files into rows: CSV, times, numbers and states, which machine a row is about, whether the log is newest first, that a measured delay replaces the capacity, and which files are refused. Generated logs in time order give the same report upside down.
+- The command line, including the number after `--flicker`, and reading the files into rows: CSV, times, numbers and states, which machine a row is about, whether the log is newest first, that a measured delay replaces the capacity, and which files are refused. Generated logs in time order give the same report upside down.
 - A fault's reason, and whether a repeated state continues a stop or starts a new one. Both are compared with a model, and generated logs give the same report when their reasons are entered late.
 - Which stop is blamed when several can be felt, which can decide the ranking. That's compared with a second-by-second model, and generated cases check that a short stop doesn't take a long one's loss.
-- The rest of the report: its heading and notes, the episodes' text and numbers, the ranking's title and its columns other than the two losses, whether the routine table is shown, lining up the tables, and printing. Whole reports on generated lines, with `--at` and without, are compared with a model's.
+- The rest of the report: its heading and notes, the episodes' text and numbers, the ranking's title and its columns other than the two losses, whether the routine table is shown, lining up the tables, and printing. Whole reports on generated lines, with and without each of `--at` and `--flicker`, are compared with a model's, and `--flicker 0` changes none of them.
 - That the method fits a real line. On simulated lines whose items really move, each jam that overlaps no other gets just the time that it cost. Their conveyors start full, and their machines all have one speed, or get slower toward one end. Overlapping jams are only tried at one speed. Each one's cost is checked on a line of two machines, and otherwise only their total. With a slow machine between two faster ones, the total at that machine is within an item of the output that's missing.
 
 Overflow and indexes are checked as the program runs, and the proofs say nothing of a run that such a check stops. A million state changes on 20 machines take about a second and 170 to 210 MB.
