@@ -146,27 +146,29 @@ It's then treated like any routine episode, and is in the last table just once i
 - A quoted cell may span lines. So two ditto marks (`"`) make one cell of the rows between them.
 
 ## What's proved, and what's tested
-The proofs start from the rows that were read from the two files, and end at the episodes and the cells of the report's tables. src/rules.stet states the rules about episodes. For any files that are accepted, these are proved:
-- A machine's stops are just the seconds in which its rows have it stopped, in the state that was logged, up to the log's end. Each second has the state of the last change in it, so a stop within one second, or one that starts as the log ends, isn't counted.
-- A conveyor's delay is the measured one, or else the fewest whole seconds in which the waiting machine can empty or fill it. Blame is traced with these delays and stops.
+The proofs start once the input has been read, and end at the episodes and the cells of the report's tables. A *stop* here is one fault or one wait of one machine. src/rules.stet states the rules about episodes. For any files that are accepted, these are proved:
+- A machine counts as stopped in just the seconds that its rows say, and in the state that they say, up to the log's end. Each second has the state of the last change in it, so a stop within one second, or one that starts as the log ends, isn't counted.
+- A delay from a capacity is the fewest whole seconds in which the waiting machine can empty or fill the conveyor, and a measured delay is used unchanged. Blame is traced with these delays.
 - Every stopped second is in exactly one episode, a fault's or an unexplained one, and no running second is in any.
 - Running empty is only blamed on a fault upstream, and backing up only on one downstream.
 - No second is blamed on a fault that started after it. The wait that it's part of may have begun before the fault.
 - A wait is only blamed on a fault that had stopped the neighbor that it's waiting for, at most the conveyor's delay earlier. So nothing is blamed on a fault once it's over and the delays of the conveyors in between have passed.
-- A wait is only put down to no cause if the neighbor has no fault, and no wait of the same kind, that can still be felt. Once a wait has had such a second, the rest of it is linked in just the seconds when the neighbor has one going on.
+- A wait is linked to the neighbor whenever a fault there, or a wait of the same kind, can be felt. The exception is a wait that has had a second with no cause found: the rest of it is linked in just the seconds when the neighbor is in such a stop.
+  A linked second is still unexplained if it goes to the neighbor's unexplained wait, such as a flicker. That can happen even while a fault can be felt too.
 - A fault that begins while its neighbor is already waiting with no cause found never gets more of that wait than it lasted.
 - Episodes are in the order that they began. Each fault has one episode and one place in the ranking, which is in order of time lost, and earliest first in a tie.
-- In the ranking, the faults' time lost and the unexplained time add up to the total, which is the time that the machine where losses are counted stood still. That's the one that `--at` names, or else the last. Each figure for items is that row's time at that machine's rate, to the nearest tenth.
+- The ranking's total is the time that the last machine stood still, or the one that `--at` names. The faults' time lost and the unexplained time add up to it. Each row's items are its time at that machine's rate, to the nearest tenth.
 - In the table by machine, each row adds up, and its own faults and its total are as the log has them. Its cells are the same with `--at` or without it, and with `--flicker` or without it.
-- An episode is set aside just when `--at` is given and it meets that option's three conditions, or `--flicker` is given and it meets that option's two. With neither option, none is.
-- The episodes that are left to print have every fault, and all of the time lost. For each machine, its seconds in them and in the routine table add up to the time that it stood still.
+- An episode is set aside just when it meets the conditions above for `--at` or `--flicker`, and that option is given.
+- Setting episodes aside hides no fault and no lost output. A machine's seconds in the episodes that are left and in the routine table add up to the time that it stood still.
 - The routine table has a row for just the machines with a second in a routine episode, in line order, with their starved and blocked seconds in those episodes.
 
 These are only tested:
-- The command line, including the number after `--flicker`, and reading the files into rows: CSV, times, numbers and states, which machine a row is about, whether the log is newest first, that a measured delay replaces the capacity, and which files are refused. Generated logs in time order give the same report upside down.
-- A fault's reason, and whether a repeated state continues a stop or starts a new one. Both are compared with a model, and generated logs give the same report when their reasons are entered late.
+- Reading the options, and passing them on to the report.
+- Reading the files: CSV, times, numbers and states, which machine or conveyor a row is about, that a measured delay is chosen over the capacity, which files are refused, and whether the log is newest first. Generated logs in time order give the same report upside down.
+- A fault's reason, and whether a repeated state continues a stop or starts a new one. The rules above rely on that for what counts as one fault or one wait. Both are compared with a model, and generated logs give the same report when their reasons are entered late.
 - Which stop is blamed when several can be felt, which can decide the ranking. That's compared with a second-by-second model, and generated cases check that a short stop doesn't take a long one's loss.
-- The rest of the report: its heading and notes, the episodes' text and numbers, the ranking's title and its columns other than the two losses, whether the routine table is shown, lining up the tables, and printing. Whole reports on generated lines, with and without each of `--at` and `--flicker`, are compared with a model's, and `--flicker 0` changes none of them.
+- The rest of the report: its heading and notes, each episode's text and figures, whether the routine table is shown, lining up the tables, and printing. In the ranking, only the two columns of losses are proved, and not the title or the columns that say which fault a row is. Whole reports on generated lines, with and without each of `--at` and `--flicker`, are compared with a model's, and `--flicker 0` changes none of them.
 - That the method fits a real line. On simulated lines whose items really move, each jam that overlaps no other gets just the time that it cost. Their conveyors start full, and their machines all have one speed, or get slower toward one end. Overlapping jams are only tried at one speed. Each one's cost is checked on a line of two machines, and otherwise only their total. With a slow machine between two faster ones, the total at that machine is within an item of the output that's missing.
 
-Overflow and indexes are checked as the program runs, and the proofs say nothing of a run that such a check stops. A million state changes on 20 machines take about a second and 170 to 210 MB.
+Overflow and indexes are checked as the program runs, and the proofs say nothing of a run that such a check stops. A million state changes on 20 machines take a second or two and 170 to 500 MB, the most when every stop is a separate fault.
