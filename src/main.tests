@@ -27,6 +27,7 @@ fn with_tool(scene: fn()) {
     ("three.csv", "machine,rate,capacity,delay\nfiller,60,120,\ncapper,60,30,\npacker,60,0,\n"),
     ("uneven.csv", uneven_line),
     ("level.csv", level_line),
+    ("abc.csv", "machine,rate,capacity,delay\na,60,600,\nb,60,600,\nc,60,600,\n"),
   ]
 
   scenarios.run(main, autostart: false, files: files, scene)
@@ -224,6 +225,122 @@ test "blips in an unexplained backup only pass their own lengths up the line" wi
       """
 
     expect run_command("three.csv -", input: log) == CommandResult { stdout: report }
+  })
+}
+
+test "a stumble two machines away doesn't give a jam's loss to another fault" with scenarios {
+  with_tool(() => {
+    log = """
+      time,machine,state,reason
+      2027-01-06 08:00:00,a,fault,jam
+      2027-01-06 08:00:10,b,starved,
+      2027-01-06 08:00:20,c,starved,
+      2027-01-06 08:01:00,a,running,
+      2027-01-06 08:01:02,a,fault,stumble
+      2027-01-06 08:01:04,a,running,
+      2027-01-06 08:02:10,b,fault,door
+      2027-01-06 08:03:20,b,running,
+      2027-01-06 08:06:00,c,running,
+      """
+
+    report = """
+      Line: a > b > c
+      Log:  2027-01-06 08:00:00 to 2027-01-06 08:06:00
+
+      Episode 1: a fault (jam), 268.0 items lost
+        08:00:00 to 08:01:00     1m00s  a  fault
+        08:00:10 to 08:01:10     1m00s  b  starved by a
+        08:00:20 to 08:01:20     1m00s  c  starved by b
+        08:01:12 to 08:02:10       58s  b  starved by a
+        08:01:22 to 08:02:20       58s  c  starved by b
+        08:03:30 to 08:06:00     2m30s  c  starved by b
+
+      Episode 2: a fault (stumble), 2.0 items lost
+        08:01:02 to 08:01:04        2s  a  fault
+        08:01:10 to 08:01:12        2s  b  starved by a
+        08:01:20 to 08:01:22        2s  c  starved by b
+
+      Episode 3: b fault (door), 70.0 items lost
+        08:02:10 to 08:03:20     1m10s  b  fault
+        08:02:20 to 08:03:30     1m10s  c  starved by b
+
+      Original faults, by output lost at c
+        rank         items lost  time lost  lasted  episode  started   machine  reason
+        1                 268.0      4m28s   1m00s        1  08:00:00  a        jam
+        2                  70.0      1m10s   1m10s        3  08:02:10  b        door
+        3                   2.0         2s      2s        2  08:01:02  a        stumble
+        unexplained         0.0         0s
+        total             340.0      5m40s
+
+      Stopped time, by machine
+        machine  own faults  other faults  unexplained  total
+        a             1m02s            0s           0s  1m02s
+        b             1m10s         2m00s           0s  3m10s
+        c                0s         5m40s           0s  5m40s
+
+      """
+
+    expect run_command("abc.csv -", input: log) == CommandResult { stdout: report }
+  })
+}
+
+test "what's left of a backup goes to the main cause of the longest stop" with scenarios {
+  with_tool(() => {
+    log = """
+      time,machine,state,reason
+      2027-01-06 08:00:00,c,fault,jam
+      2027-01-06 08:00:10,b,blocked,
+      2027-01-06 08:00:20,a,blocked,
+      2027-01-06 08:00:40,c,fault,film
+      2027-01-06 08:01:10,c,fault,jam
+      2027-01-06 08:01:20,c,running,
+      2027-01-06 08:01:30,b,fault,door
+      2027-01-06 08:02:30,b,running,
+      2027-01-06 08:04:00,a,running,
+      """
+
+    report = """
+      Line: a > b > c
+      Log:  2027-01-06 08:00:00 to 2027-01-06 08:04:00
+
+      Episode 1: c fault (jam), 120.0 items lost
+        08:00:00 to 08:00:40       40s  c  fault
+        08:00:10 to 08:00:50       40s  b  blocked by c
+        08:00:20 to 08:01:00       40s  a  blocked by b
+        08:02:40 to 08:04:00     1m20s  a  blocked by b
+
+      Episode 2: c fault (film), 30.0 items lost
+        08:00:40 to 08:01:10       30s  c  fault
+        08:00:50 to 08:01:20       30s  b  blocked by c
+        08:01:00 to 08:01:30       30s  a  blocked by b
+
+      Episode 3: c fault (jam), 10.0 items lost
+        08:01:10 to 08:01:20       10s  c  fault
+        08:01:20 to 08:01:30       10s  b  blocked by c
+        08:01:30 to 08:01:40       10s  a  blocked by b
+
+      Episode 4: b fault (door), 60.0 items lost
+        08:01:30 to 08:02:30     1m00s  b  fault
+        08:01:40 to 08:02:40     1m00s  a  blocked by b
+
+      Original faults, by output lost at a
+        rank         items lost  time lost  lasted  episode  started   machine  reason
+        1                 120.0      2m00s     40s        1  08:00:00  c        jam
+        2                  60.0      1m00s   1m00s        4  08:01:30  b        door
+        3                  30.0        30s     30s        2  08:00:40  c        film
+        4                  10.0        10s     10s        3  08:01:10  c        jam
+        unexplained         0.0         0s
+        total             220.0      3m40s
+
+      Stopped time, by machine
+        machine  own faults  other faults  unexplained  total
+        a                0s         3m40s           0s  3m40s
+        b             1m00s         1m20s           0s  2m20s
+        c             1m20s            0s           0s  1m20s
+
+      """
+
+    expect run_command("abc.csv - --at a", input: log) == CommandResult { stdout: report }
   })
 }
 
