@@ -4,8 +4,18 @@
 import random
 import ./conveyor { Origin }
 
+// One fault or one wait.
+data Whole { start: Int, end: Int }
+
 // A stretch of seconds in which a machine had the same state and the same origin.
-data Run { start: Int, end: Int, origin: Origin, seconds_blamed: Int = 0 }
+data Run { start: Int, end: Int, origin: Origin, stop: Whole, seconds_blamed: Int = 0 }
+
+fn stop_around(row: Str, now: Int) -> Whole {
+  var start = now, end = now
+  while start > 0 and row[start - 1] == row[now] { start -= 1 }
+  while end < row.size and row[end] == row[now] { end += 1 }
+  Whole { start, end }
+}
 
 // Returns what a machine passes on to a neighbor that waits in the way that `wait` says.
 fn runs_of(row: Str, origins: [Origin?], wait: u8) -> List<Run> {
@@ -16,11 +26,21 @@ fn runs_of(row: Str, origins: [Origin?], wait: u8) -> List<Run> {
     if now > 0 and origins[now - 1] == origin {
       runs[runs.size - 1].end += 1
     } else {
-      runs.push(Run { start: now, end: now + 1, origin })
+      runs.push(Run { start: now, end: now + 1, origin, stop: stop_around(row, now) })
     }
   }
 
   runs
+}
+
+// Chooses the longest stop that has one of these runs, and then the run whose cause has the most
+// seconds in that stop. Both ties go to the latest.
+fn takes_the_rest(runs: [Run], felt: [Int]) -> Int? {
+  longest = try felt.map(at => runs[at].stop).max_by(stop => (stop.end - stop.start, stop.start))
+  felt.filter(at => runs[at].stop == longest).max_by(at => {
+    same_cause = runs.filter(run => run.stop == longest and run.origin == runs[at].origin)
+    (same_cause.sum(run => run.end - run.start), at)
+  })
 }
 
 fn blame_waits(row: Str, wait: u8, take runs: List<Run>, delay: Int, edit origins: List<Origin?>) {
@@ -44,9 +64,7 @@ fn blame_waits(row: Str, wait: u8, take runs: List<Run>, delay: Int, edit origin
     if has_run and begun is none and fresh is some(at) { began_afresh = at }
     has_run = false
 
-    longest =
-      felt.filter(at => at >= began_afresh).max_by(at => (runs[at].end - runs[at].start, at))
-    if (in_turn else longest) is some(at) {
+    if (in_turn else takes_the_rest(runs, felt.filter(at => at >= began_afresh))) is some(at) {
       runs[at].seconds_blamed += 1
       origins[now] = runs[at].origin
     }
@@ -80,11 +98,17 @@ pub fn blame(rows: [Text], delays: [(Size, Size)]) -> List<List<Origin?>> {
   origins
 }
 
-pub fn random_row(edit rng: random.Rng, length: Size) -> Text {
+// Draws `letters` one at a time, and repeats each up to `longest` times.
+pub fn random_row(
+  edit rng: random.Rng,
+  length: Size,
+  letters: Str = ".fsb",
+  longest: Size = 9,
+) -> Text {
   var row = ""
   while row.size < length {
-    letter = rng.below(4)
-    row.add(".fsb"[letter..letter + 1].repeat(1 + rng.below(9)))
+    letter = rng.below(letters.size)
+    row.add(letters[letter..letter + 1].repeat(1 + rng.below(longest)))
   }
 
   row[..length]

@@ -105,6 +105,12 @@ test "a wait that's linked to a neighbor's unexplained wait keeps the delay" {
   expect_blame(3, [("s.f......", "?.0......"), ("sssssssss", "??0000???")])
 }
 
+fn expect_as_modeled(rows: [Text], delays: [(Size, Size)]) {
+  line = List.filled_by(rows.size, at => history_of(rows[at], delays[at].0, delays[at].1))
+  expect trace_line(line).map(spans => origin_by_second(spans, rows[0].size))
+    == model.blame(rows, delays)
+}
+
 test "tracing agrees with a model that goes second by second" (seed: u64) {
   var rng = random.new(seed), rows = List<Text>(), delays = List<(Size, Size)>()
   for _ in 0..=rng.below(6) {
@@ -112,6 +118,33 @@ test "tracing agrees with a model that goes second by second" (seed: u64) {
     delays.push((rng.below(15), rng.below(15)))
   }
 
-  line = List.filled_by(rows.size, at => history_of(rows[at], delays[at].0, delays[at].1))
-  expect trace_line(line).map(spans => origin_by_second(spans, 80)) == model.blame(rows, delays)
+  expect_as_modeled(rows, delays)
+}
+
+// Each machine's stops are longer than its neighbor's, so that a wait has many causes and outlasts
+// their turns.
+test "it also agrees when brief stops lead to long waits, in either direction" (seed: u64) {
+  var rng = random.new(seed)
+  var rows = List.filled_by(4, at => {
+    model.random_row(edit rng, 120, if at == 0 { "....fs" } else { "...fssss" }, 2 + 3 * at)
+  })
+
+  delays: List<(Size, Size)> = rows.map(_ => (rng.below(40), rng.below(40)))
+  expect_as_modeled(rows, delays)
+  expect_as_modeled(rows.reversed().map(row => row.replace("s", "b")), delays)
+}
+
+test "what stopped the first machine never changes the cost of the second's faults" (seed: u64) {
+  var rng = random.new(seed)
+  second = model.random_row(edit rng, 60, ".fss")
+  third = ".".repeat(60) + "s".repeat(100)
+
+  [one_jam, many_stops] = ["f".repeat(60), model.random_row(edit rng, 60, ".fs", 4)].map(first => {
+    line = [first, second, third].map(row => history_of(row, 200, 200))
+    origin_by_second(trace_line(line)[2], 160).map(blamed => {
+      blamed is some(origin) and origin.machine == 1 and line[1].stops[origin.stop].state == :fault
+    })
+  }) else panic("there are two")
+
+  expect many_stops == one_jam
 }
