@@ -6,8 +6,10 @@ import ./stops { Second, State, Stop, stop_seconds, stops_in_order }
 // among that machine's stops. It's an original fault, or else a wait that nothing explains.
 pub data Origin { machine: Size, stop: Size }
 
-// A stop, or a part of one, whose seconds all have the same origin.
-pub data Span { state: State, start: Second, end: Second, origin: Origin } where start < end
+// A stop, or a part of one, whose seconds all have the same origin. The parts of one stop have the
+// same `stop_start`.
+pub data Span { state: State, start: Second, end: Second, origin: Origin, stop_start: Second }
+  where start < end
 
 pub fn Span.seconds(self) -> Size { @end - @start }
 
@@ -64,7 +66,8 @@ pub spec fn Span.is_own(self, machine: Int, stops: [Stop]) -> Bool {
   @origin.machine == machine
     and @origin.stop < stops.size
     and stops[@origin.stop].state == @state
-    and stops[@origin.stop].start <= @start
+    and stops[@origin.stop].start == @stop_start
+    and @stop_start <= @start
     and @end <= stops[@origin.stop].end
 }
 
@@ -97,22 +100,49 @@ pub spec fn Span.is_whole_stop(self, machine: Int, stops: [Stop]) -> Bool {
     and @end == stops[@origin.stop].end
 }
 
+// What's left of a wait goes to the heaviest span that can be felt, and the latest in a tie. The
+// fields are compared in this order.
+type Weight {
+  stop_seconds: Int,    // the length of the whole stop that the span is a part of
+  stop_start: Second,   // so that of two stops that are as long, the later wins
+  origin_seconds: Int,  // how much of that stop has the span's origin
+}
+
+Weight is Ordered
+
+fn weigh(spans: [Span]) -> List<Weight> {
+  var weights = List<Weight>()
+  for parts in spans.chunks_by(span => span.stop_start) {
+    var by_origin = Map<Origin, Int>()
+    for span in parts { by_origin.get_or_insert(span.origin, 0) += span.seconds() }
+
+    stop_seconds = parts.sum(span => span.seconds())
+    for span in parts {
+      origin_seconds = by_origin.get(span.origin) else panic("every part was counted")
+      weights.push(Weight { stop_seconds, stop_start: span.stop_start, origin_seconds })
+    }
+  }
+
+  weights
+}
+
 // The neighbor's span at this position has been blamed for `owed` seconds less than it lasted.
 type Turn { at: Size, owed: Int }
 
 // Stops cross a conveyor in order, so the neighbor's spans take turns at being blamed, each for as
-// long as it lasted, and the longest gets what's left. Blaming the newest would charge the end of a
-// long jam to a stumble at the restart.
+// long as it lasted, and the longest stop gets what's left. Blaming the newest would charge the end
+// of a long jam to a stumble at the restart.
 type Turns {
-  used: Size = 0,               // this many spans have begun their turn, or are too old to
-  unfinished: List<Turn> = [],  // the last is the current turn, which interrupted those before it
-  has_run: Bool = false,        // whether the waiting machine has run since it last waited
-  longest: Size = 0,            // the longest span's position, since a wait last began afresh
+  weights: List<Weight>,            // one for each of the neighbor's spans
+  used: Size = 0,                   // this many spans have begun their turn, or are too old to
+  unfinished: List<Turn> = [],      // the last is the current turn, after those that it interrupted
+  has_run: Bool = false,            // whether the waiting machine has run since it last waited
+  heaviest: Deque<Size> = Deque(),  // the used spans that outweigh all those used since, in order
 }
 
 spec fn Turns.have_started(self, neighbor: [Span], second: Int) -> Bool {
   @used <= neighbor.size
-    and @longest < max(@used, 1)
+    and (every at in @heaviest { at < @used })
     and (every at in 0..@used { neighbor[at].start <= second })
     and every turn in @unfinished { turn.at < @used }
 }
@@ -121,18 +151,20 @@ fn Turn.is_over(self, neighbor: [Span], delay: Size, now: Second) -> Bool {
   @owed <= 0 or neighbor[@at].felt_until(delay) <= now
 }
 
-// Returns the position of the longest span that can still be felt, and the latest in a tie.
-fn find_longest_felt(spans: [Span], delay: Size, now: Second) -> Size {
-  proved require spans.size > 0 and now < spans[spans.size - 1].felt_until(delay)
-  claim result < spans.size and now < spans[result].felt_until(delay)
+// Moves on from the next span, which may yet get what's left of a wait.
+fn Turns.use_next(edit self) {
+  while @heaviest.last() is some(at) and @weights[at] <= @weights[@used] { @heaviest.pop_back() }
+  @heaviest.push_back(@used)
+  @used += 1
+}
 
-  var longest = spans.size - 1
-  for at, span in reverse spans {
-    if span.felt_until(delay) <= now { break }
-    if span.seconds() > spans[longest].seconds() { longest = at }
+// Returns the span that gets what's left of a wait. The last one that was used can still be felt.
+fn Turns.find_heaviest_felt(edit self, neighbor: [Span], delay: Size, now: Second) -> Span {
+  loop {
+    at = @heaviest.first() else panic("the last span that was used is never outweighed")
+    if now < neighbor[at].felt_until(delay) { return neighbor[at] }
+    @heaviest.pop_front()
   }
-
-  longest
 }
 
 // Finds the neighbor's span that's responsible for the second `now` of a wait, and the time at
@@ -155,7 +187,7 @@ fn Turns.find_cause(
     }
   }
 
-  while @used < neighbor.size and neighbor[@used].felt_until(delay) <= now { @used += 1 }
+  while @used < neighbor.size and neighbor[@used].felt_until(delay) <= now { @use_next() }
   while @unfinished.last() is some(turn) and turn.is_over(neighbor, delay, now) {
     _ = @unfinished.pop()
   }
@@ -164,11 +196,9 @@ fn Turns.find_cause(
   next_start = if @used < neighbor.size { min(neighbor[@used].start, wait_end) } else { wait_end }
   if next_start <= now and (@unfinished.is_empty() or @has_run) {
     // If it has got over them all, the earlier stops have no share in what's left of this wait.
-    is_afresh = @has_run and @unfinished.is_empty()
-    seconds = neighbor[@used].seconds()
-    if is_afresh or seconds >= neighbor[@longest].seconds() { @longest = @used }
-    @unfinished.push(Turn { at: @used, owed: seconds })
-    @used += 1
+    if @has_run and @unfinished.is_empty() { @heaviest.clear() }
+    @unfinished.push(Turn { at: @used, owed: neighbor[@used].seconds() })
+    @use_next()
   }
 
   @has_run = false
@@ -181,12 +211,8 @@ fn Turns.find_cause(
 
   // Every turn is over.
   if @used == 0 or neighbor[@used - 1].felt_until(delay) <= now { return (none, next_start) }
-  if neighbor[@longest].felt_until(delay) <= now {
-    @longest = find_longest_felt(neighbor[..@used], delay, now)
-  }
-
-  longest = neighbor[@longest]
-  (longest.origin, min(longest.felt_until(delay), next_start))
+  heaviest = @find_heaviest_felt(neighbor, delay, now)
+  (heaviest.origin, min(heaviest.felt_until(delay), next_start))
 }
 
 // Adds a span, or lengthens the last one if this only continues it.
@@ -218,7 +244,7 @@ fn split_wait(
   claim spans_in_order(result)
   claim every span in result {
     span.state == wait.state
-      and wait.start <= span.start
+      and wait.start == span.stop_start <= span.start
       and span.end <= wait.end
       and span.is_blamed_fairly(wait, own, neighbor, delay)
   }
@@ -236,7 +262,7 @@ fn split_wait(
     invariant spans.sum(span => span.end - span.start) == now - wait.start
     invariant every span in spans {
       span.state == wait.state
-        and wait.start <= span.start
+        and wait.start == span.stop_start <= span.start
         and span.end <= now
         and span.is_blamed_fairly(wait, own, neighbor, delay)
     }
@@ -248,7 +274,15 @@ fn split_wait(
 
     (cause, end) = turns.find_cause(neighbor, allowed, now, wait.end)
     if cause is none { allowed = 0 }
-    add_span(edit spans, Span { state: wait.state, start: now, end, origin: cause else own })
+    origin = cause else own
+    add_span(edit spans, Span {
+      state: wait.state,
+      start: now,
+      end,
+      origin,
+      stop_start: wait.start,
+    })
+
     now = end
   }
 
@@ -288,7 +322,7 @@ pub fn link(
     }
   }
 
-  var spans = List<Span>(), turns = Turns {}
+  var spans = List<Span>(), turns = Turns { weights: weigh(neighbor) }
   for index, stop in stops {
     invariant every state: State {
       if state == :fault or state == wait {
@@ -325,7 +359,13 @@ pub fn link(
 
     own = Origin { machine, stop: index }
     if stop.state == :fault {
-      spans.push(Span { state: :fault, start: stop.start, end: stop.end, origin: own })
+      spans.push(Span {
+        state: :fault,
+        start: stop.start,
+        end: stop.end,
+        origin: own,
+        stop_start: stop.start,
+      })
     } else if stop.state == wait {
       spans.append(split_wait(stop, own, neighbor, delay, edit turns))
     }

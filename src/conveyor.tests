@@ -109,8 +109,15 @@ test "a machine that runs a straggler goes back to waiting for the same fault" {
 
 test "a blocked neighbor doesn't explain running empty" {
   upstream = link(0, [Stop { state: :blocked, start: 0, end: 9 }], :starved, [], 0)
-  expect link(1, [Stop { state: :starved, start: 2, end: 9 }], :starved, upstream, 5)
-    == [Span { state: :starved, start: 2, end: 9, origin: Origin { machine: 1, stop: 0 } }]
+  expect link(1, [Stop { state: :starved, start: 2, end: 9 }], :starved, upstream, 5) == [
+    Span {
+      state: :starved,
+      start: 2,
+      end: 9,
+      origin: Origin { machine: 1, stop: 0 },
+      stop_start: 2,
+    },
+  ]
 }
 
 // Returns times in order, some of them brief and some long, with short breaks between them.

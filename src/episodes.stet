@@ -241,6 +241,7 @@ fn gather(line: [History]) -> List<Episode> {
       start: stop.start,
       end: stop.end,
       origin: Origin { machine, stop: index },
+      stop_start: stop.start,
     })
   }
 

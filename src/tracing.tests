@@ -105,6 +105,40 @@ test "a wait that's linked to a neighbor's unexplained wait keeps the delay" {
   expect_blame(3, [("s.f......", "?.0......"), ("sssssssss", "??0000???")])
 }
 
+test "what's left goes to the cause with the most seconds in the stop, in all its parts" {
+  expect_blame(20, [
+    ("ffff.......", "0000......."),
+    ("ssfffss....", "0011100...."),
+    ("sssssss....", "0011100...."),
+    ("sssssssssss", "00111000000"),
+  ])
+}
+
+test "of two causes with as many seconds in a stop, what's left goes to the later" {
+  expect_blame(20, [
+    ("fff..........", "000.........."),
+    ("sssfff.......", "000111......."),
+    ("ssssss.......", "000111......."),
+    ("....sssssssss", "....000111111"),
+  ])
+}
+
+test "of two stops that are as long, what's left goes to the later, however it's split" {
+  expect_blame(20, [
+    ("....s.f......", "....?.0......"),
+    ("fff.sss......", "111.??0......"),
+    ("...ssssssssss", "...111??0????"),
+  ])
+}
+
+test "a stop is measured whole, but only a cause that can still be felt gets what's left" {
+  expect_blame(6, [
+    ("......ff.........", "......00........."),
+    ("ssssssss.fff.....", "??????00.111....."),
+    ("............sssss", "............00111"),
+  ])
+}
+
 fn expect_as_modeled(rows: [Text], delays: [(Size, Size)]) {
   line = List.filled_by(rows.size, at => history_of(rows[at], delays[at].0, delays[at].1))
   expect trace_line(line).map(spans => origin_by_second(spans, rows[0].size))
