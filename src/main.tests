@@ -27,6 +27,7 @@ fn with_tool(scene: fn()) {
     ("three.csv", "machine,rate,capacity,delay\nfiller,60,120,\ncapper,60,30,\npacker,60,0,\n"),
     ("uneven.csv", uneven_line),
     ("level.csv", level_line),
+    ("ab.csv", "machine,rate,capacity,delay\na,60,600,\nb,60,600,\n"),
     ("abc.csv", "machine,rate,capacity,delay\na,60,600,\nb,60,600,\nc,60,600,\n"),
   ]
 
@@ -341,6 +342,95 @@ test "what's left of a backup goes to the main cause of the longest stop" with s
       """
 
     expect run_command("abc.csv - --at a", input: log) == CommandResult { stdout: report }
+  })
+}
+
+test "a second of running doesn't let a stumble outrank its jam" with scenarios {
+  with_tool(() => {
+    log = """
+      time,machine,state,reason
+      2027-01-06 08:00:00,a,fault,jam
+      2027-01-06 08:00:10,b,starved,
+      2027-01-06 08:01:00,a,running,
+      2027-01-06 08:01:02,a,fault,stumble
+      2027-01-06 08:01:04,a,running,
+      2027-01-06 08:01:10,b,running,
+      2027-01-06 08:01:11,b,starved,
+      2027-01-06 08:03:01,b,running,
+      """
+
+    report = """
+      Line: a > b
+      Log:  2027-01-06 08:00:00 to 2027-01-06 08:03:01
+
+      Episode 1: a fault (jam), 168.0 items lost
+        08:00:00 to 08:01:00     1m00s  a  fault
+        08:00:10 to 08:01:10     1m00s  b  starved by a
+        08:01:13 to 08:03:01     1m48s  b  starved by a
+
+      Episode 2: a fault (stumble), 2.0 items lost
+        08:01:02 to 08:01:04        2s  a  fault
+        08:01:11 to 08:01:13        2s  b  starved by a
+
+      Original faults, by output lost at b
+        rank         items lost  time lost  lasted  episode  started   machine  reason
+        1                 168.0      2m48s   1m00s        1  08:00:00  a        jam
+        2                   2.0         2s      2s        2  08:01:02  a        stumble
+        unexplained         0.0         0s
+        total             170.0      2m50s
+
+      Stopped time, by machine
+        machine  own faults  other faults  unexplained  total
+        a             1m02s            0s           0s  1m02s
+        b                0s         2m50s           0s  2m50s
+
+      """
+
+    expect run_command("ab.csv -", input: log) == CommandResult { stdout: report }
+  })
+}
+
+test "a fault that begins as the last wait ends gets what's left of the next" with scenarios {
+  with_tool(() => {
+    log = """
+      time,machine,state,reason
+      2027-01-06 08:00:00,a,fault,jam
+      2027-01-06 08:00:10,b,starved,
+      2027-01-06 08:01:00,a,running,
+      2027-01-06 08:01:10,b,running,
+      2027-01-06 08:01:10,a,fault,door
+      2027-01-06 08:01:20,b,starved,
+      2027-01-06 08:01:40,a,running,
+      2027-01-06 08:02:10,b,running,
+      """
+
+    report = """
+      Line: a > b
+      Log:  2027-01-06 08:00:00 to 2027-01-06 08:02:10
+
+      Episode 1: a fault (jam), 60.0 items lost
+        08:00:00 to 08:01:00     1m00s  a  fault
+        08:00:10 to 08:01:10     1m00s  b  starved by a
+
+      Episode 2: a fault (door), 50.0 items lost
+        08:01:10 to 08:01:40       30s  a  fault
+        08:01:20 to 08:02:10       50s  b  starved by a
+
+      Original faults, by output lost at b
+        rank         items lost  time lost  lasted  episode  started   machine  reason
+        1                  60.0      1m00s   1m00s        1  08:00:00  a        jam
+        2                  50.0        50s     30s        2  08:01:10  a        door
+        unexplained         0.0         0s
+        total             110.0      1m50s
+
+      Stopped time, by machine
+        machine  own faults  other faults  unexplained  total
+        a             1m30s            0s           0s  1m30s
+        b                0s         1m50s           0s  1m50s
+
+      """
+
+    expect run_command("ab.csv -", input: log) == CommandResult { stdout: report }
   })
 }
 
