@@ -165,3 +165,25 @@ test "shorter stops only take their own length from an unbroken wait for a jam" 
 
   expect 0 <= alone - with_stumbles <= stumbles.sum(times => times.1 - times.0)
 }
+
+test "running never hands a jam's wait to a shorter stop that had already begun" (seed: u64) {
+  var rng = random.new(seed)
+  jam: List<(Second, Second)> = [(-50, 0)]
+  stumbles = random_times(edit rng)
+  last_start = stumbles.last()?.0 else 0
+
+  // The first wait is still going on when the last stumble begins. The machine then runs often.
+  var end = last_start + 1 + rng.below(60)
+  var waits: List<(Second, Second)> = [(last_start - rng.below(20), end)]
+  for _ in 0..60 {
+    start = end + 1 + rng.below(2)
+    end = start + 1 + rng.below(4)
+    waits.push((start, end))
+  }
+
+  spans = spans_of(jam + stumbles, waits, end)
+  for at, times in stumbles {
+    blamed = spans.filter(span => span.origin.machine == 0 and span.origin.stop == at + 1)
+    expect blamed.sum(span => span.seconds()) <= times.1 - times.0
+  }
+}

@@ -45,6 +45,7 @@ fn takes_the_rest(runs: [Run], felt: [Int]) -> Int? {
 
 fn blame_waits(row: Str, wait: u8, take runs: List<Run>, delay: Int, edit origins: List<Origin?>) {
   var has_run = false, began_afresh = 0, has_had_no_cause = false
+  var last_waited: Int? = none
   for now, letter in row.bytes {
     if letter == '.' { has_run = true }
     if letter != wait {
@@ -61,10 +62,15 @@ fn blame_waits(row: Str, wait: u8, take runs: List<Run>, delay: Int, edit origin
     fresh = felt.first_where(at => runs[at].seconds_blamed == 0)
     begun = felt.last_where(at => 0 < runs[at].seconds_blamed < runs[at].end - runs[at].start)
     in_turn = if has_run { fresh else begun } else { begun else fresh }
-    if has_run and begun is none and fresh is some(at) { began_afresh = at }
-    has_run = false
+    if has_run and begun is none and fresh is some(at) and last_waited is some(second) {
+      if runs[at].stop.start > second { began_afresh = runs[at].stop.start }
+    }
 
-    if (in_turn else takes_the_rest(runs, felt.filter(at => at >= began_afresh))) is some(at) {
+    has_run = false
+    last_waited = now
+
+    not_over = felt.filter(at => runs[at].start >= began_afresh)
+    if (in_turn else takes_the_rest(runs, not_over)) is some(at) {
       runs[at].seconds_blamed += 1
       origins[now] = runs[at].origin
     }
