@@ -28,7 +28,7 @@
 - If the waiting machine runs and then waits again, the neighbor's next stop is blamed first, if it has begun. The stop whose turn was interrupted then gets the rest of its length, while it can still be felt. A turn simply goes on after the waiting machine's own fault, or its wait of the other kind.
 - Once a wait has had a second with no cause, each linked second of it goes to the stop that the neighbor is in, and counts toward that stop's turn. The machine's next wait has the delay again. A change of state that's undone within the same second doesn't begin a new wait.
 - For what's left of a wait, a stop and a cause's seconds in it are counted in full, even those that can no longer be felt. Of two causes that tie, the latest is the one with the later last second in that stop.
-- If the machine has run, every earlier turn is over, and its next wait begins with a new stop, the stops before that one get no more of what's left.
+- Earlier stops only get no more of what's left if the machine has run since its previous wait of that kind, and every turn that had begun is over. A machine's first wait of a kind has no previous one, so it shuts no stop out.
 - The unexplained parts of one wait are one episode, which begins at the first of them. The episodes that are printed are numbered from 1 without gaps, in the order that they began.
 - Faults that cost the same are ranked earliest first, and those that cost nothing are ranked too.
 - Each figure for items is rounded to a tenth by itself, so a column's total can differ slightly from the sum of its rows.

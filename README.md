@@ -132,6 +132,7 @@ It's then treated like any routine episode, and is in the last table just once i
 - A stop can be felt across a conveyor from when it starts until the conveyor's *delay* after it ends. The delay is the time that the waiting machine takes to empty or fill the conveyor: the capacity divided by its rate.
 - If several stops can be felt, they're blamed in the order they happened, each for as long as it lasted. If a stop had several causes, each unbroken *part* of it with one cause takes its own *turn*. This is an estimate, since the log doesn't say how full a conveyor was.
 - What's left of the wait goes to the longest stop that can be felt, measured whole: one fault or one wait, however many causes it had. Within that stop, it goes to the cause with the most seconds in it, among those whose seconds there can still be felt. Both ties go to the latest. So a stumble at the restart doesn't take the blame for the jam before it.
+- When a machine has run and its next wait begins with a new stop, earlier stops get no more of what's left. That's only if the new stop, taken whole, began at or after the end of the machine's previous wait of that kind.
 - If none can be felt, the wait is *unexplained*, and so are the waits that it causes.
 - Once a wait has had a second with no cause found, the rest of it is linked only in seconds when the neighbor is itself stopped, by a fault or a wait of the same kind. Its other seconds stay unexplained, whatever the delay, until the waiting machine changes state. So a one-second fault in the middle of such a wait gets one second. Being linked to a neighbor's unexplained wait doesn't set this off.
 - The output lost is the time that the last machine, or the one that `--at` names, stood still, at that machine's rate.

@@ -136,7 +136,8 @@ type Turns {
   weights: List<Weight>,            // one for each of the neighbor's spans
   used: Size = 0,                   // this many spans have begun their turn, or are too old to
   unfinished: List<Turn> = [],      // the last is the current turn, after those that it interrupted
-  has_run: Bool = false,            // whether the waiting machine has run since it last waited
+  has_run: Bool = false,            // whether the waiting machine has run since its last wait ended
+  last_wait_end: Second? = none,    // when that was
   heaviest: Deque<Size> = Deque(),  // the used spans that outweigh all those used since, in order
 }
 
@@ -156,6 +157,15 @@ fn Turns.use_next(edit self) {
   while @heaviest.last() is some(at) and @weights[at] <= @weights[@used] { @heaviest.pop_back() }
   @heaviest.push_back(@used)
   @used += 1
+}
+
+fn Turns.begin_turn(edit self, next: Span) {
+  // If the machine got over every earlier stop before this one began, they get no more.
+  is_new = @last_wait_end is some(end) and end <= next.stop_start
+  if is_new and @has_run and @unfinished.is_empty() { @heaviest.clear() }
+
+  @unfinished.push(Turn { at: @used, owed: next.seconds() })
+  @use_next()
 }
 
 // Returns the span that gets what's left of a wait. The last one that was used can still be felt.
@@ -194,12 +204,7 @@ fn Turns.find_cause(
 
   // A machine that has run may have got over the current stop, so the next one goes first.
   next_start = if @used < neighbor.size { min(neighbor[@used].start, wait_end) } else { wait_end }
-  if next_start <= now and (@unfinished.is_empty() or @has_run) {
-    // If it has got over them all, the earlier stops have no share in what's left of this wait.
-    if @has_run and @unfinished.is_empty() { @heaviest.clear() }
-    @unfinished.push(Turn { at: @used, owed: neighbor[@used].seconds() })
-    @use_next()
-  }
+  if next_start <= now and (@unfinished.is_empty() or @has_run) { @begin_turn(neighbor[@used]) }
 
   @has_run = false
   if edit @unfinished.last() is some(turn) {
@@ -286,6 +291,7 @@ fn split_wait(
     now = end
   }
 
+  turns.last_wait_end = wait.end
   spans
 }
 

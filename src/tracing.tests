@@ -139,6 +139,14 @@ test "a stop is measured whole, but only a cause that can still be felt gets wha
   ])
 }
 
+test "a stop isn't new if an earlier part of it began during the last wait" {
+  expect_blame(20, [
+    ("......f.f.........", "......0.0........."),
+    ("fffff.sss.........", "11111.000........."),
+    (".ssssss.ssssssssss", ".111110.0011111111"),
+  ])
+}
+
 fn expect_as_modeled(rows: [Text], delays: [(Size, Size)]) {
   line = List.filled_by(rows.size, at => history_of(rows[at], delays[at].0, delays[at].1))
   expect trace_line(line).map(spans => origin_by_second(spans, rows[0].size))
