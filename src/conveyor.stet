@@ -4,7 +4,7 @@ import ./stops { Second, State, Stop, stop_seconds, stops_in_order }
 
 // The stop that a chain of waits leads back to, by its machine's position in the line and its own
 // among that machine's stops. It's an original fault, or else a wait that nothing explains.
-pub data Origin { machine: Size, stop: Size }
+pub data Origin { machine: Size, stop: Size, is_fault: Bool }
 
 // A stop, or a part of one, whose seconds all have the same origin. The parts of one stop have the
 // same `stop_start`.
@@ -65,6 +65,7 @@ pub spec fn allowed_delay(stops: [Stop], neighbor: [Span], delay: Int, second: I
 pub spec fn Span.is_own(self, machine: Int, stops: [Stop]) -> Bool {
   @origin.machine == machine
     and @origin.stop < stops.size
+    and @origin.is_fault == (@state == :fault)
     and stops[@origin.stop].state == @state
     and stops[@origin.stop].start == @stop_start
     and @stop_start <= @start
@@ -363,7 +364,7 @@ pub fn link(
 
     if index > 0 and stops[index - 1].end < stop.start { turns.has_run = true }
 
-    own = Origin { machine, stop: index }
+    own = Origin { machine, stop: index, is_fault: stop.state == :fault }
     if stop.state == :fault {
       spans.push(Span {
         state: :fault,

@@ -114,7 +114,7 @@ test "a blocked neighbor doesn't explain running empty" {
       state: :starved,
       start: 2,
       end: 9,
-      origin: Origin { machine: 1, stop: 0 },
+      origin: Origin { machine: 1, stop: 0, is_fault: false },
       stop_start: 2,
     },
   ]
@@ -159,7 +159,7 @@ test "shorter stops only take their own length from an unbroken wait for a jam" 
 
   [alone, with_stumbles] = [jam, jam + stumbles].map(faults => {
     spans_of(faults, waits, delay)
-      .filter(span => span.origin == Origin { machine: 0, stop: 0 })
+      .filter(span => span.origin == Origin { machine: 0, stop: 0, is_fault: true })
       .sum(span => span.seconds())
   }) else panic("there are two")
 

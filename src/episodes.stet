@@ -231,7 +231,8 @@ fn gather(line: [History]) -> List<Episode> {
     every index, stop in history.stops {
       if stop.state == :fault {
         any effect in effects {
-          effect.span.origin == Origin { machine, stop: index } and effect.span.start == stop.start
+          effect.span.origin == Origin { machine, stop: index, is_fault: true }
+            and effect.span.start == stop.start
         }
       }
     }
@@ -240,7 +241,7 @@ fn gather(line: [History]) -> List<Episode> {
       state: :fault,
       start: stop.start,
       end: stop.end,
-      origin: Origin { machine, stop: index },
+      origin: Origin { machine, stop: index, is_fault: true },
       stop_start: stop.start,
     })
   }

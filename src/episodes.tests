@@ -13,7 +13,7 @@ fn episodes_of(machines: [List<(State, Second, Second)>]) -> List<Episode> {
 test "an episode lists its cause first, even if a machine before it stopped in the same second" {
   [episode] = episodes_of([[(:blocked, 10, 20)], [(:fault, 10, 20)], [(:starved, 14, 21)]])
     else panic("there's one episode")
-  expect episode.origin == Origin { machine: 1, stop: 0 }
+  expect episode.origin == Origin { machine: 1, stop: 0, is_fault: true }
   expect episode.effects.map(effect => effect.machine) == [1, 0, 2]
   expect episode.seconds_at(2) == 7
 }

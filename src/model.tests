@@ -85,7 +85,13 @@ pub fn blame(rows: [Text], delays: [(Size, Size)]) -> List<List<Origin?>> {
     var own = List<Origin?>(), stops = 0
     for now, letter in row.bytes {
       if letter != '.' and (now == 0 or row[now - 1] != letter) { stops += 1 }
-      own.push(if letter == '.' { none } else { Origin { machine, stop: stops - 1 } })
+      own.push(
+        if letter == '.' {
+          none
+        } else {
+          Origin { machine, stop: stops - 1, is_fault: letter == 'f' }
+        }
+      )
     }
 
     origins.push(own)
