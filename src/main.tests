@@ -434,6 +434,151 @@ test "a fault that begins as the last wait ends gets what's left of the next" wi
   })
 }
 
+test "flickers that the conveyor absorbed don't take a later jam's loss" with scenarios {
+  with_tool(() => {
+    log = """
+      time,machine,state,reason
+      2027-01-06 08:00:10,a,starved,
+      2027-01-06 08:00:12,a,running,
+      2027-01-06 08:00:30,a,starved,
+      2027-01-06 08:00:32,a,running,
+      2027-01-06 08:00:50,a,starved,
+      2027-01-06 08:00:52,a,running,
+      2027-01-06 08:01:10,a,starved,
+      2027-01-06 08:01:12,a,running,
+      2027-01-06 08:01:30,a,starved,
+      2027-01-06 08:01:32,a,running,
+      2027-01-06 08:01:50,a,starved,
+      2027-01-06 08:01:52,a,running,
+      2027-01-06 08:02:10,a,starved,
+      2027-01-06 08:02:12,a,running,
+      2027-01-06 08:02:30,a,starved,
+      2027-01-06 08:02:32,a,running,
+      2027-01-06 08:02:50,a,starved,
+      2027-01-06 08:02:52,a,running,
+      2027-01-06 08:03:10,a,starved,
+      2027-01-06 08:03:12,a,running,
+      2027-01-06 08:03:30,a,starved,
+      2027-01-06 08:03:32,a,running,
+      2027-01-06 08:03:50,a,starved,
+      2027-01-06 08:03:52,a,running,
+      2027-01-06 08:04:10,a,starved,
+      2027-01-06 08:04:12,a,running,
+      2027-01-06 08:04:30,a,starved,
+      2027-01-06 08:04:32,a,running,
+      2027-01-06 08:04:50,a,starved,
+      2027-01-06 08:04:52,a,running,
+      2027-01-06 08:05:10,a,starved,
+      2027-01-06 08:05:12,a,running,
+      2027-01-06 08:05:30,a,starved,
+      2027-01-06 08:05:32,a,running,
+      2027-01-06 08:05:50,a,starved,
+      2027-01-06 08:05:52,a,running,
+      2027-01-06 08:06:10,a,starved,
+      2027-01-06 08:06:12,a,running,
+      2027-01-06 08:06:30,a,starved,
+      2027-01-06 08:06:32,a,running,
+      2027-01-06 08:06:50,a,starved,
+      2027-01-06 08:06:52,a,running,
+      2027-01-06 08:07:10,a,starved,
+      2027-01-06 08:07:12,a,running,
+      2027-01-06 08:07:30,a,starved,
+      2027-01-06 08:07:32,a,running,
+      2027-01-06 08:07:50,a,starved,
+      2027-01-06 08:07:52,a,running,
+      2027-01-06 08:08:10,a,starved,
+      2027-01-06 08:08:12,a,running,
+      2027-01-06 08:08:30,a,starved,
+      2027-01-06 08:08:32,a,running,
+      2027-01-06 08:08:50,a,starved,
+      2027-01-06 08:08:52,a,running,
+      2027-01-06 08:09:00,a,fault,jam
+      2027-01-06 08:09:10,b,starved,
+      2027-01-06 08:10:00,a,running,
+      2027-01-06 08:10:10,b,running,
+      """
+
+    report = """
+      Line: a > b
+      Log:  2027-01-06 08:00:10 to 2027-01-06 08:10:10
+
+      Episode 1: a fault (jam), 60.0 items lost
+        08:09:00 to 08:10:00     1m00s  a  fault
+        08:09:10 to 08:10:10     1m00s  b  starved by a
+
+      Original faults, by output lost at b
+        rank         items lost  time lost  lasted  episode  started   machine  reason
+        1                  60.0      1m00s   1m00s        1  08:09:00  a        jam
+        unexplained         0.0         0s
+        total              60.0      1m00s
+
+      Stopped time, by machine
+        machine  own faults  other faults  unexplained  total
+        a             1m00s            0s          54s  1m54s
+        b                0s         1m00s           0s  1m00s
+
+      Routine waits, which are part of the unexplained time
+        machine  starved  blocked
+        a            54s       0s
+
+      """
+
+    expect run_command("ab.csv - --flicker 2", input: log) == CommandResult { stdout: report }
+  })
+}
+
+test "an unexplained stop that's as long as the later fault keeps its turn" with scenarios {
+  with_tool(() => {
+    log = """
+      time,machine,state,reason
+      2027-01-06 08:00:00,a,starved,
+      2027-01-06 08:00:02,a,running,
+      2027-01-06 08:00:05,a,starved,
+      2027-01-06 08:00:15,a,running,
+      2027-01-06 08:00:20,a,fault,door
+      2027-01-06 08:00:30,a,running,
+      2027-01-06 08:00:40,b,starved,
+      2027-01-06 08:01:00,b,running,
+      2027-01-06 08:20:00,b,starved,
+      2027-01-06 08:20:01,b,running,
+      """
+
+    report = """
+      Line: a > b
+      Log:  2027-01-06 08:00:00 to 2027-01-06 08:20:01
+
+      Episode 1: unexplained, a ran empty, 10.0 items lost
+        08:00:05 to 08:00:15       10s  a  starved, no cause found upstream
+        08:00:40 to 08:00:50       10s  b  starved by a
+
+      Episode 2: a fault (door), 10.0 items lost
+        08:00:20 to 08:00:30       10s  a  fault
+        08:00:50 to 08:01:00       10s  b  starved by a
+
+      Episode 3: unexplained, b ran empty, 1.0 items lost
+        08:20:00 to 08:20:01        1s  b  starved, no cause found upstream
+
+      Original faults, by output lost at b
+        rank         items lost  time lost  lasted  episode  started   machine  reason
+        1                  10.0        10s     10s        2  08:00:20  a        door
+        unexplained        11.0        11s
+        total              21.0        21s
+
+      Stopped time, by machine
+        machine  own faults  other faults  unexplained  total
+        a               10s            0s          12s    22s
+        b                0s           10s          11s    21s
+
+      Routine waits, which are part of the unexplained time
+        machine  starved  blocked
+        a             2s       0s
+
+      """
+
+    expect run_command("ab.csv - --flicker 2", input: log) == CommandResult { stdout: report }
+  })
+}
+
 test "a log that's newest first is read from the bottom up" with scenarios {
   with_tool(() => {
     log = """
