@@ -8,7 +8,16 @@ import ./conveyor { Origin }
 data Whole { start: Int, end: Int }
 
 // A stretch of seconds in which a machine had the same state and the same origin.
-data Run { start: Int, end: Int, origin: Origin, stop: Whole, seconds_blamed: Int = 0 }
+data Run {
+  start: Int,
+  end: Int,
+  origin: Origin,
+  stop: Whole,
+  seconds_blamed: Int = 0,
+  has_lost_turn: Bool = false,
+}
+
+fn Run.seconds(self) -> Int { @end - @start }
 
 fn stop_around(row: Str, now: Int) -> Whole {
   var start = now, end = now
@@ -39,7 +48,13 @@ fn takes_the_rest(runs: [Run], felt: [Int]) -> Int? {
   longest = try felt.map(at => runs[at].stop).max_by(stop => (stop.end - stop.start, stop.start))
   felt.filter(at => runs[at].stop == longest).max_by(at => {
     same_cause = runs.filter(run => run.stop == longest and run.origin == runs[at].origin)
-    (same_cause.sum(run => run.end - run.start), at)
+    (same_cause.sum(run => run.seconds()), at)
+  })
+}
+
+fn loses_turn(runs: [Run], at: Int, wait: Whole, now: Int) -> Bool {
+  not runs[at].origin.is_fault and runs[at].end <= wait.start and runs[at + 1..].any(later => {
+    later.origin.is_fault and later.seconds() > runs[at].seconds() and later.start <= now
   })
 }
 
@@ -59,9 +74,24 @@ fn blame_waits(row: Str, wait: u8, take runs: List<Run>, delay: Int, edit origin
       .filter(at => not has_had_no_cause or now < runs[at].end)
     if felt.is_empty() { has_had_no_cause = true }
 
-    fresh = felt.first_where(at => runs[at].seconds_blamed == 0)
-    begun = felt.last_where(at => 0 < runs[at].seconds_blamed < runs[at].end - runs[at].start)
-    in_turn = if has_run { fresh else begun } else { begun else fresh }
+    begun = felt.last_where(at => {
+      not runs[at].has_lost_turn and 0 < runs[at].seconds_blamed < runs[at].seconds()
+    })
+
+    var fresh: Int? = none
+    if has_run or begun is none {
+      for at in felt {
+        if runs[at].seconds_blamed > 0 or runs[at].has_lost_turn { continue }
+        if not loses_turn(runs, at, stop_around(row, now), now) {
+          fresh = at
+          break
+        }
+
+        runs[at].has_lost_turn = true
+      }
+    }
+
+    in_turn = fresh else begun
     if has_run and begun is none and fresh is some(at) and last_waited is some(second) {
       if runs[at].stop.start > second { began_afresh = runs[at].stop.start }
     }

@@ -190,3 +190,19 @@ test "what stopped the first machine never changes the cost of the second's faul
 
   expect many_stops == one_jam
 }
+
+test "once a longer jam has begun, the unexplained stops before it change no blame" (seed: u64) {
+  var rng = random.new(seed)
+  flickering = model.random_row(edit rng, 20, "...fss", 4) + "f".repeat(21)
+  waiting = ".".repeat(20) + model.random_row(edit rng, 80, ".fsss")
+  delay = rng.below(80)
+
+  [with_flickers, without] = [flickering, flickering.replace("s", ".")].map(first => {
+    line = [first, waiting].map(row => history_of(row, delay, delay))
+    origin_by_second(trace_line(line)[1], 100).map(blamed => {
+      blamed.map(origin => (origin.machine, line[origin.machine].stops[origin.stop].start))
+    })
+  }) else panic("there are two")
+
+  expect with_flickers == without
+}
