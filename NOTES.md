@@ -1,7 +1,7 @@
 # Notes
 
 ## Open questions about the spec
-- Should `--flicker` also set aside a flicker that cost output? Its ticket makes every short enough unexplained episode routine, but rule 10 says that no lost output is hidden, and the ticket doesn't name that rule. So rule 10 is kept: an episode with a second of the machine where losses are counted is still printed. Without `--at`, that includes every flicker of the last machine's. To set those aside too, rule 10 would have to change.
+None.
 
 ## Rules that must always hold
 1. Every second that a machine stood still is counted exactly once, for one original fault or as unexplained. No second of running is counted.
@@ -17,6 +17,8 @@
 11. `--at` changes no blame: the table of stopped time by machine is the same with it or without it.
 12. `--flicker` changes no blame: the table of stopped time by machine is the same with it or without it.
 13. Without `--flicker`, no episode is routine just for being short.
+14. An unexplained stop that the conveyor absorbed never begins a turn ahead of a later, longer fault that has begun.
+15. Turns and what's left only move blame between stops that can be felt. They never change which seconds are linked.
 
 ## Other rules
 - A machine counts as running until its first row. The report notes one that has no rows, or is still stopped at the end.
@@ -27,6 +29,7 @@
 - A rate is above 0, with at most three decimal places. A capacity or a delay is a whole number, and may be 0. A delay from a capacity is rounded up to a whole second.
 - If the waiting machine runs and then waits again, the neighbor's next stop is blamed first, if it has begun. The stop whose turn was interrupted then gets the rest of its length, while it can still be felt. A turn simply goes on after the waiting machine's own fault, or its wait of the other kind.
 - Once a wait has had a second with no cause, each linked second of it goes to the stop that the neighbor is in, and counts toward that stop's turn. The machine's next wait has the delay again. A change of state that's undone within the same second doesn't begin a new wait.
+- A part that lost its turn never gets it back, but still counts in its stop, and can get what's left. A wait begins with the first part that keeps its turn. A turn that has begun is never lost.
 - For what's left of a wait, a stop and a cause's seconds in it are counted in full, even those that can no longer be felt. Of two causes that tie, the latest is the one with the later last second in that stop.
 - Earlier stops only get no more of what's left if the machine has run since its previous wait of that kind, and every turn that had begun is over. A machine's first wait of a kind has no previous one, so it shuts no stop out.
 - The unexplained parts of one wait are one episode, which begins at the first of them. The episodes that are printed are numbered from 1 without gaps, in the order that they began.

@@ -131,6 +131,7 @@ It's then treated like any routine episode, and is in the last table just once i
 - A starved machine is linked to a fault or a shortage of the machine before it, and a blocked one to a fault or a backup of the machine after it. The links lead back to an original fault.
 - A stop can be felt across a conveyor from when it starts until the conveyor's *delay* after it ends. The delay is the time that the waiting machine takes to empty or fill the conveyor: the capacity divided by its rate.
 - If several stops can be felt, they're blamed in the order they happened, each for as long as it lasted. If a stop had several causes, each unbroken *part* of it with one cause takes its own *turn*. This is an estimate, since the log doesn't say how full a conveyor was.
+- An unexplained part loses its turn if it was over when the wait began and, when its turn would begin, a later and strictly longer part that leads back to a fault has begun. So flickers that a conveyor absorbed don't take a later jam's loss. That's the same with or without options, and an absorbed fault keeps its turn.
 - What's left of the wait goes to the longest stop that can be felt, measured whole: one fault or one wait, however many causes it had. Within that stop, it goes to the cause with the most seconds in it, among those whose seconds there can still be felt. Both ties go to the latest. So a stumble at the restart doesn't take the blame for the jam before it.
 - When a machine has run and its next wait begins with a new stop, earlier stops get no more of what's left. That's only if the new stop, taken whole, began at or after the end of the machine's previous wait of that kind.
 - If none can be felt, the wait is *unexplained*, and so are the waits that it causes.

@@ -127,6 +127,23 @@ fn weigh(spans: [Span]) -> List<Weight> {
   weights
 }
 
+// Returns when each span is outdone, which is when a later and longer one that leads back to a
+// fault first begins.
+fn times_outdone(spans: [Span]) -> List<Second?> {
+  var times = List<Second?>.filled(spans.size, none)
+  var faults = List<Span>()  // each is earlier and shorter than the one before it
+  for at, span in reverse spans {
+    longer = faults.partition_point(later => later.seconds() > span.seconds())
+    if longer > 0 { times[at] = faults[longer - 1].start }
+    if span.origin.is_fault {
+      faults.truncate(longer)
+      faults.push(span)
+    }
+  }
+
+  times
+}
+
 // The neighbor's span at this position has been blamed for `owed` seconds less than it lasted.
 type Turn { at: Size, owed: Int }
 
@@ -135,7 +152,8 @@ type Turn { at: Size, owed: Int }
 // of a long jam to a stumble at the restart.
 type Turns {
   weights: List<Weight>,            // one for each of the neighbor's spans
-  used: Size = 0,                   // this many spans have begun their turn, or are too old to
+  outdone: List<Second?>,           // when each of them is outdone
+  used: Size = 0,                   // this many spans have begun their turn, lost it or got too old
   unfinished: List<Turn> = [],      // the last is the current turn, after those that it interrupted
   has_run: Bool = false,            // whether the waiting machine has run since its last wait ended
   last_wait_end: Second? = none,    // when that was
@@ -160,10 +178,20 @@ fn Turns.use_next(edit self) {
   @used += 1
 }
 
+// Whether the next span is taken to be a flicker that the conveyor absorbed.
+fn Turns.next_loses_turn(self, next: Span, wait: Stop, now: Second) -> Bool {
+  not next.origin.is_fault
+    and next.end <= wait.start
+    and @outdone[@used] is some(time)
+    and time <= now
+}
+
 fn Turns.begin_turn(edit self, next: Span) {
   // If the machine got over every earlier stop before this one began, they get no more.
   is_new = @last_wait_end is some(end) and end <= next.stop_start
-  if is_new and @has_run and @unfinished.is_empty() { @heaviest.clear() }
+  if is_new and @has_run and @unfinished.is_empty() {
+    @heaviest.retain(at => @weights[at].stop_start == next.stop_start)
+  }
 
   @unfinished.push(Turn { at: @used, owed: next.seconds() })
   @use_next()
@@ -185,11 +213,11 @@ fn Turns.find_cause(
   neighbor: [Span],
   delay: Size,
   now: Second,
-  wait_end: Second,
+  wait: Stop,
 ) -> (Origin?, Int) {
-  proved require spans_in_order(neighbor), @have_started(neighbor, now), now < wait_end
+  proved require spans_in_order(neighbor), @have_started(neighbor, now), now < wait.end
   claim @have_started(neighbor, now)
-  claim now < result.1 <= wait_end
+  claim now < result.1 <= wait.end
   claim every second in now..result.1 {
     if result.0 is some(origin) {
       passes_on(neighbor, delay, second, origin)
@@ -204,18 +232,21 @@ fn Turns.find_cause(
   }
 
   // A machine that has run may have got over the current stop, so the next one goes first.
-  next_start = if @used < neighbor.size { min(neighbor[@used].start, wait_end) } else { wait_end }
-  if next_start <= now and (@unfinished.is_empty() or @has_run) { @begin_turn(neighbor[@used]) }
+  if @unfinished.is_empty() or @has_run {
+    while neighbor.get(@used) is some(next) and @next_loses_turn(next, wait, now) { @use_next() }
+    if neighbor.get(@used) is some(next) and next.start <= now { @begin_turn(next) }
+  }
 
   @has_run = false
   if edit @unfinished.last() is some(turn) {
     cause = neighbor[turn.at]
-    end = min(min(now + turn.owed, cause.felt_until(delay)), wait_end)
+    end = min(min(now + turn.owed, cause.felt_until(delay)), wait.end)
     turn.owed -= end - now
     return (cause.origin, end)
   }
 
   // Every turn is over.
+  next_start = if @used < neighbor.size { min(neighbor[@used].start, wait.end) } else { wait.end }
   if @used == 0 or neighbor[@used - 1].felt_until(delay) <= now { return (none, next_start) }
   heaviest = @find_heaviest_felt(neighbor, delay, now)
   (heaviest.origin, min(heaviest.felt_until(delay), next_start))
@@ -278,7 +309,7 @@ fn split_wait(
         == Int(wait.covers(state, second) and second < now)
     }
 
-    (cause, end) = turns.find_cause(neighbor, allowed, now, wait.end)
+    (cause, end) = turns.find_cause(neighbor, allowed, now, wait)
     if cause is none { allowed = 0 }
     origin = cause else own
     add_span(edit spans, Span {
@@ -329,7 +360,8 @@ pub fn link(
     }
   }
 
-  var spans = List<Span>(), turns = Turns { weights: weigh(neighbor) }
+  var spans = List<Span>()
+  var turns = Turns { weights: weigh(neighbor), outdone: times_outdone(neighbor) }
   for index, stop in stops {
     invariant every state: State {
       if state == :fault or state == wait {

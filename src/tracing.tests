@@ -147,6 +147,36 @@ test "a stop isn't new if an earlier part of it began during the last wait" {
   ])
 }
 
+test "a flicker loses its turn to a longer part of a wait that leads back to a fault" {
+  expect_blame(9, [
+    ("...fff....", "...000...."),
+    ("ss.sss....", "??.000...."),
+    ("....sssss.", "....00000."),
+  ])
+}
+
+test "it keeps its turn if it wasn't over, or if no longer fault has begun by then" {
+  expect_blame(9, [("ss.fff..", "??.000.."), (".sssssss", ".??00000")])
+  expect_blame(9, [("ss.fff..", "??.000.."), ("..ssssss", "..??0000")])
+  expect_blame(9, [("ss.ff...", "??.00..."), ("...sssss", "...??000")])
+  expect_blame(9, [("s.sss.f.", "?.???.0."), ("......ss", "......??")])
+}
+
+test "the longer fault only has to begin by the time of the flicker's turn" {
+  expect_blame(9, [("ff.s.fff..", "00.?.000.."), ("....ssssss", "....000000")])
+}
+
+test "a turn that has begun isn't lost" {
+  expect_blame(9, [("ss.fff..", "??.000.."), (".s..ssss", ".?..000?")])
+}
+
+test "a stop whose parts lost their turns can still get what's left, unless it's shut out" {
+  first: (Str, Str) = ("....ss........", "....??........")
+  second: (Str, Str) = ("..ssss.fff....", "..????.111....")
+  expect_blame(12, [first, second, ("........ssssss", "........111???")])
+  expect_blame(12, [first, second, ("s.......ssssss", "?.......111111")])
+}
+
 fn expect_as_modeled(rows: [Text], delays: [(Size, Size)]) {
   line = List.filled_by(rows.size, at => history_of(rows[at], delays[at].0, delays[at].1))
   expect trace_line(line).map(spans => origin_by_second(spans, rows[0].size))
@@ -176,12 +206,16 @@ test "it also agrees when brief stops lead to long waits, in either direction" (
   expect_as_modeled(rows.reversed().map(row => row.replace("s", "b")), delays)
 }
 
+// An unexplained part that's over when the wait begins may lose its turn. So either the wait begins
+// at once, or every part leads back to a fault.
 test "what stopped the first machine never changes the cost of the second's faults" (seed: u64) {
+  (causes, wait_start) = each((".fs", 0), (".f", 60))
   var rng = random.new(seed)
-  second = model.random_row(edit rng, 60, ".fss")
-  third = ".".repeat(60) + "s".repeat(100)
+  brief_stops = "f" + model.random_row(edit rng, 59, causes, 4)
+  second = "f" + model.random_row(edit rng, 59, ".fss")
+  third = ".".repeat(wait_start) + "s".repeat(160 - wait_start)
 
-  [one_jam, many_stops] = ["f".repeat(60), model.random_row(edit rng, 60, ".fs", 4)].map(first => {
+  [one_jam, many_stops] = ["f".repeat(60), brief_stops].map(first => {
     line = [first, second, third].map(row => history_of(row, 200, 200))
     origin_by_second(trace_line(line)[2], 160).map(blamed => {
       blamed is some(origin) and origin.machine == 1 and line[1].stops[origin.stop].state == :fault
