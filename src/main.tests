@@ -1626,6 +1626,22 @@ test "a mistake names its file and its line, and nothing is reported" with scena
   })
 }
 
+test "measured delays under another heading are refused, and not ignored" with scenarios {
+  with_tool(() => {
+    write_file("units.csv", "machine,rate,capacity,Delay (s)\na,60,5,600\nb,60,0,\n")
+    log = """
+      time,machine,state,reason
+      2027-01-06 08:00:00,a,fault,jam
+      2027-01-06 08:01:00,a,running,
+      2027-01-06 08:01:40,b,starved,
+      2027-01-06 08:02:40,b,running,
+      """
+
+    expect run_command("units.csv -", input: log)
+      == refusal(1, `"units.csv": the column "Delay (s)" must be named "delay"`)
+  })
+}
+
 test "--at has to match a machine's name exactly" with scenarios {
   with_tool(() => {
     name = each("Filler", "fill", "füller", "0", `12"`)
