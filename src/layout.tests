@@ -1,3 +1,5 @@
+import random
+
 fn delays(text: Str) -> List<(Size, Size)> {
   parse(text).machines.map(machine => (machine.upstream_delay, machine.downstream_delay))
 }
@@ -41,6 +43,30 @@ test "a no-break space doesn't hide the measured delays" {
 
 test "columns that are ignored may have the same name" {
   expect delays("machine,rate,unit,capacity,unit\na,60,bpm,5,bottles\nb,60\n") == [(0, 5), (5, 0)]
+}
+
+// Returns a heading with the word "delay" in it, in any case. It's often no more than that.
+fn delay_heading(edit rng: random.Rng) -> Text {
+  word =
+    "delay".chars.map(c => if rng.below(2) == 0 { "{c}" } else { "{c}".upper_ascii() }).join("")
+  before = rng.choice(["", "", "", "Belt ", "max_", "Ü"]) else panic("there's a choice")
+  after = rng.choice(["", "", "", " (s)", "s", "_sec"]) else panic("there's a choice")
+  "{before}{word}{after}"
+}
+
+test "a file with a heading about delays either has its delays used, or is refused" (seed: u64) {
+  var rng = random.new(seed)
+  headings = List.filled_by(1 + rng.below(3), _ => delay_heading(edit rng))
+  cells = List.filled_by(headings.size, at => "{at}")
+  text = "machine,rate,capacity,note, {headings.join(" , ")}\na,60,9,,{cells.join(",")}\nb,60\n"
+
+  match List
+      .filled_by(headings.size, at => at)
+      .filter(at => headings[at].lower_ascii() == "delay") {
+    [] => expect mistake_in(text) == "0: the column \"{headings[0]}\" must be named \"delay\""
+    [at] => expect delays(text) == [(0, at), (at, 0)]
+    else => expect mistake_in(text) == "0: the header has \"delay\" twice"
+  }
 }
 
 test "a blank row may come before the header" {
