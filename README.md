@@ -53,6 +53,8 @@ prints
 | `capacity` | how many items fit on the conveyor after it. The last machine needs none |
 | `delay` (optional) | that conveyor's delay in seconds, if you've measured it. It replaces the one worked out from the capacity |
 
+If LINE has no `delay` column, but has a heading with "delay" in it, such as `Delay (s)`, it's refused, so that your measurements aren't ignored.
+
 **CHANGES** has a row for each state change, in any order. Of rows with the same time, the upper happened first, unless the log is *newest first*: no row's time is later than that of the row above it, and the first row's is later than the last row's. That goes by the whole file, fractions of a second included. Such a log is read from the bottom up, though messages still give the file's own line numbers.
 
 | Column | Holds |

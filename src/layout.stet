@@ -101,7 +101,7 @@ fn connect(edit before: Machine, between: Conveyor, edit after: Machine) {
 pub fn parse(text: Str) -> Layout {
   var machines = List<Machine>(), conveyors = List<Conveyor>()
   var names = Set<Text>(), last_conveyor: Conveyor? = none
-  sheet.each_row(text, ["machine", "rate", "capacity"], ["delay"], row => {
+  sheet.each_row(text, ["machine", "rate", "capacity"], ["delay"], not_to_miss: "delay", row => {
     // Each machine is connected to the one before as it's added.
     invariant are_connected(machines, conveyors)
 

@@ -26,9 +26,11 @@ fn next_row(edit reader: csv.Reader) -> Bool {
   false
 }
 
+fn name_of(heading: Str) -> Text { unicode.trim(heading).lower_ascii() }
+
 fn read_header(edit reader: csv.Reader, required: [Str], optional: [Str]) -> List<Text> {
   if not next_row(edit reader) { fail Mistake { message: "the file is empty" } }
-  header = reader.row.map(name => unicode.trim(name).lower_ascii())
+  header = reader.row.map(heading => name_of(heading))
   for column in required + optional {
     if header.count(name => name == column) > 1 {
       fail Mistake { message: "the header has \"{column}\" twice" }
@@ -42,6 +44,14 @@ fn read_header(edit reader: csv.Reader, required: [Str], optional: [Str]) -> Lis
   }
 
   header
+}
+
+// Fails if there's no such column, but a heading that has its name in it was likely meant for it.
+fn refuse_misnamed(headings: [Text], column: Str) {
+  if headings.any(heading => name_of(heading) == column) { return }
+  if headings.first_where(heading => name_of(heading).contains(column)) is some(heading) {
+    fail Mistake { message: "the column \"{unicode.trim(heading)}\" must be named \"{column}\"" }
+  }
 }
 
 const separators: List<csv.Separator> = [',', ';', '\t', '|']
@@ -59,11 +69,19 @@ fn find_separator(text: Str, required: [Str]) -> csv.Separator {
 }
 
 // Passes each row that isn't blank to `handle`. Columns are found by name, in any order or case,
-// and those that are neither required nor optional are ignored.
-pub fn each_row(text: Str, required: [Str], optional: [Str], handle: fn(Row) fails Mistake) {
+// and those that are neither required nor optional are ignored. `not_to_miss` is an optional column
+// that would do harm if it were ignored for being misnamed.
+pub fn each_row(
+  text: Str,
+  required: [Str],
+  optional: [Str],
+  not_to_miss: Str? = none,
+  handle: fn(Row) fails Mistake,
+) {
   var reader = csv.reader(text, find_separator(text, required))
   {
     header = read_header(edit reader, required, optional)
+    if not_to_miss is some(column) { refuse_misnamed(reader.row, column) }
     while next_row(edit reader) {
       row = Row { header, cells: reader.row, line: reader.line }
       if row.cells.size > header.size { fail row.mistake("the row has more cells than the header") }
