@@ -173,6 +173,9 @@ fn Turn.is_over(self, neighbor: [Span], delay: Size, now: Second) -> Bool {
 
 // Moves on from the next span, which may yet get what's left of a wait.
 fn Turns.use_next(edit self) {
+  claim @used == old @used + 1
+  claim every at in @heaviest { at == old @used or (old @heaviest).has(at) }
+
   while @heaviest.last() is some(at) and @weights[at] <= @weights[@used] { @heaviest.pop_back() }
   @heaviest.push_back(@used)
   @used += 1
@@ -199,6 +202,10 @@ fn Turns.begin_turn(edit self, next: Span) {
 
 // Returns the span that gets what's left of a wait. The last one that was used can still be felt.
 fn Turns.find_heaviest_felt(edit self, neighbor: [Span], delay: Size, now: Second) -> Span {
+  proved require @have_started(neighbor, now)
+  claim @have_started(neighbor, now)
+  claim neighbor.has(result) and result.is_felt(delay, now)
+
   loop {
     at = @heaviest.first() else panic("the last span that was used is never outweighed")
     if now < neighbor[at].felt_until(delay) { return neighbor[at] }
@@ -215,7 +222,9 @@ fn Turns.find_cause(
   now: Second,
   wait: Stop,
 ) -> (Origin?, Int) {
-  proved require spans_in_order(neighbor), @have_started(neighbor, now), now < wait.end
+  proved require spans_in_order(neighbor),
+    @have_started(neighbor, now),
+    wait.start <= now < wait.end
   claim @have_started(neighbor, now)
   claim now < result.1 <= wait.end
   claim every second in now..result.1 {

@@ -19,7 +19,10 @@ pub spec fn has_possible_origin(line: [History], machine: Int, span: Span) -> Bo
   if origin.machine >= line.size or origin.stop >= line[origin.machine].stops.size { return false }
   cause = line[origin.machine].stops[origin.stop]
   if cause.start > span.start or origin.is_fault != (cause.state == :fault) { return false }
-  if origin.machine == machine { return cause.state == span.state and span.end <= cause.end }
+  if origin.machine == machine {
+    return cause.state == span.state and cause.start == span.stop_start and span.end <= cause.end
+  }
+
   match span.state {
     :fault => false
     :starved => origin.machine < machine and cause.state != :blocked
