@@ -161,6 +161,7 @@ The proofs start once the input has been read, and end at the episodes and the c
 - A wait is linked to the neighbor whenever a fault there, or a wait of the same kind, can be felt. The exception is a wait that has had a second with no cause found: the rest of it is linked in just the seconds when the neighbor is in such a stop.
   A linked second is still unexplained if it goes to the neighbor's unexplained wait, such as a flicker. That can happen even while a fault can be felt too.
 - A fault that begins while its neighbor is already waiting with no cause found never gets more of that wait than it lasted.
+- When a part's turn comes and it can still be felt, it loses that turn just if it's unexplained, it was over when the wait began, and a later, strictly longer part that leads back to a fault has begun. So an absorbed stop with no cause never begins a turn ahead of such a fault. When a turn comes is only tested.
 - Episodes are in the order that they began. Each fault has one episode and one place in the ranking, which is in order of time lost, and earliest first in a tie.
 - The ranking's total is the time that the last machine stood still, or the one that `--at` names. The faults' time lost and the unexplained time add up to it. Each row's items are its time at that machine's rate, to the nearest tenth.
 - In the table by machine, each row adds up, and its own faults and its total are as the log has them. Its cells are the same with `--at` or without it, and with `--flicker` or without it.
@@ -172,7 +173,7 @@ These are only tested:
 - Reading the options, and passing them on to the report.
 - Reading the files: CSV, times, numbers and states, which machine or conveyor a row is about, that a measured delay is chosen over the capacity, which files are refused, and whether the log is newest first. Generated logs in time order give the same report upside down.
 - A fault's reason, and whether a repeated state continues a stop or starts a new one. The rules above rely on that for what counts as one fault or one wait. Both are compared with a model, and generated logs give the same report when their reasons are entered late.
-- Which stop is blamed when several can be felt, which can decide the ranking. That's compared with a second-by-second model, and generated cases check that a short stop doesn't take a long one's loss.
+- The order and length of the turns, and which stop and cause get what's left. Those can decide the ranking. They're compared with a second-by-second model, and generated cases check that stumbles and flickers don't take a longer jam's loss, or move it to another machine's fault.
 - The rest of the report: its heading and notes, each episode's text and figures, whether the routine table is shown, lining up the tables, and printing. In the ranking, only the two columns of losses are proved, and not the title or the columns that say which fault a row is. Whole reports on generated lines, with and without each of `--at` and `--flicker`, are compared with a model's, and `--flicker 0` changes none of them.
 - That the method fits a real line. On simulated lines whose items really move, each jam that overlaps no other gets just the time that it cost. Their conveyors start full, and their machines all have one speed, or get slower toward one end. Overlapping jams are only tried at one speed. Each one's cost is checked on a line of two machines, and otherwise only their total. With a slow machine between two faster ones, the total at that machine is within an item of the output that's missing.
 

@@ -127,12 +127,63 @@ fn weigh(spans: [Span]) -> List<Weight> {
   weights
 }
 
-// Returns when each span is outdone, which is when a later and longer one that leads back to a
-// fault first begins.
+// By this second, a later and longer span that leads back to a fault has begun.
+spec fn is_outdone(spans: [Span], at: Int, second: Int) -> Bool {
+  0 <= at < spans.size and any later in at + 1..spans.size {
+    spans[later].origin.is_fault
+      and spans[later].seconds() > spans[at].seconds()
+      and spans[later].start <= second
+  }
+}
+
+spec fn are_times_outdone(times: [Second?], spans: [Span]) -> Bool {
+  times.size == spans.size and every at in 0..spans.size {
+    every second: Second {
+      is_outdone(spans, at, second) == (times[at] is some(time) and time <= second)
+    }
+  }
+}
+
+// An outdone span with no cause is taken to have been absorbed, if it was over before the wait.
+spec fn loses_turn(spans: [Span], at: Int, wait: Stop, second: Int) -> Bool {
+  is_outdone(spans, at, second) and not spans[at].origin.is_fault and spans[at].end <= wait.start
+}
+
+// Returns when each span is first outdone, if it ever is.
 fn times_outdone(spans: [Span]) -> List<Second?> {
+  proved require spans_in_order(spans)
+  claim are_times_outdone(result, spans)
+
   var times = List<Second?>.filled(spans.size, none)
   var faults = List<Span>()  // each is earlier and shorter than the one before it
   for at, span in reverse spans {
+    invariant times.size == spans.size
+    invariant every next in 0..at { times[next] is none }
+    invariant every done in at..spans.size {
+      every second: Second {
+        is_outdone(spans, done, second) == (times[done] is some(time) and time <= second)
+      }
+    }
+
+    invariant every fault in faults {
+      fault.origin.is_fault and any done in at..spans.size { spans[done] == fault }
+    }
+
+    invariant every place, fault in faults {
+      every before in 0..place {
+        fault.start <= faults[before].start and fault.seconds() < faults[before].seconds()
+      }
+    }
+
+    // A fault is only dropped for one that's earlier and at least as long.
+    invariant every done in at..spans.size {
+      if spans[done].origin.is_fault {
+        any fault in faults {
+          fault.start <= spans[done].start and fault.seconds() >= spans[done].seconds()
+        }
+      }
+    }
+
     longer = faults.partition_point(later => later.seconds() > span.seconds())
     if longer > 0 { times[at] = faults[longer - 1].start }
     if span.origin.is_fault {
@@ -225,6 +276,7 @@ fn Turns.find_cause(
   proved require spans_in_order(neighbor),
     @have_started(neighbor, now),
     wait.start <= now < wait.end
+  proved require are_times_outdone(@outdone, neighbor)
   claim @have_started(neighbor, now)
   claim now < result.1 <= wait.end
   claim every second in now..result.1 {
@@ -234,6 +286,14 @@ fn Turns.find_cause(
       is_quiet(neighbor, delay, second)
     }
   }
+
+  // Rule 14. A span that can be felt is passed over just when it has to lose its turn.
+  claim every at in old @used..@used {
+    @unfinished.any(turn => turn.at == at)
+      == (neighbor[at].is_felt(delay, now) and not loses_turn(neighbor, at, wait, now))
+  }
+
+  claim if @unfinished.last() is some(turn) { result.0 == neighbor[turn.at].origin }
 
   while @used < neighbor.size and neighbor[@used].felt_until(delay) <= now { @use_next() }
   while @unfinished.last() is some(turn) and turn.is_over(neighbor, delay, now) {
@@ -285,6 +345,7 @@ fn split_wait(
   edit turns: Turns,
 ) -> List<Span> {
   proved require spans_in_order(neighbor), turns.have_started(neighbor, wait.start)
+  proved require are_times_outdone(turns.outdone, neighbor)
   claim turns.have_started(neighbor, wait.end)
   claim result.sum(span => span.end - span.start) == wait.end - wait.start
   claim spans_in_order(result)
