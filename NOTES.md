@@ -1,7 +1,7 @@
 # Notes
 
 ## Open questions about the spec
-None.
+- Should a machine's first wait of a kind shut earlier stops out of what's left, as a later wait does when it begins with a new stop? The ticket allows that only after a previous wait, so a first wait doesn't. It only matters if every part of a longer stop that can still be felt has lost its turn. That stop then gets what's left of a first wait, where the fault would get it in a later one.
 
 ## Rules that must always hold
 1. Every second that a machine stood still is counted exactly once, for one original fault or as unexplained. No second of running is counted.
@@ -32,7 +32,7 @@ None.
 - Once a wait has had a second with no cause, each linked second of it goes to the stop that the neighbor is in, and counts toward that stop's turn. The machine's next wait has the delay again. A change of state that's undone within the same second doesn't begin a new wait.
 - A part that lost its turn never gets it back, but still counts in its stop, and can get what's left. A wait begins with the first part that keeps its turn. A turn that has begun is never lost.
 - For what's left of a wait, a stop and a cause's seconds in it are counted in full, even those that can no longer be felt. Of two causes that tie, the latest is the one with the later last second in that stop.
-- Earlier stops only get no more of what's left if the machine has run since its previous wait of that kind, and every turn that had begun is over. A machine's first wait of a kind has no previous one, so it shuts no stop out.
+- A new stop only shuts earlier ones out of what's left if the machine has run since a previous wait of that kind, and every turn that had begun is over.
 - The unexplained parts of one wait are one episode, which begins at the first of them. The episodes that are printed are numbered from 1 without gaps, in the order that they began.
 - Faults that cost the same are ranked earliest first, and those that cost nothing are ranked too.
 - Each figure for items is rounded to a tenth by itself, so a column's total can differ slightly from the sum of its rows.

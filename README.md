@@ -134,7 +134,7 @@ It's then treated like any routine episode, and is in the last table just once i
 - A stop can be felt across a conveyor from when it starts until the conveyor's *delay* after it ends. The delay is the time that the waiting machine takes to empty or fill the conveyor: the capacity divided by its rate.
 - If several stops can be felt, they're blamed in the order they happened, each for as long as it lasted. If a stop had several causes, each unbroken *part* of it with one cause takes its own *turn*. This is an estimate, since the log doesn't say how full a conveyor was.
 - An unexplained part loses its turn if it was over when the wait began and, when its turn would begin, a later and strictly longer part that leads back to a fault has begun. So flickers that a conveyor absorbed don't take a later jam's loss. That's the same with or without options, and an absorbed fault keeps its turn.
-- What's left of the wait goes to the longest stop that can be felt, measured whole: one fault or one wait, however many causes it had. Within that stop, it goes to the cause with the most seconds in it, among those whose seconds there can still be felt. Both ties go to the latest. So a stumble at the restart doesn't take the blame for the jam before it.
+- What's left of the wait goes to the longest stop that can be felt, measured whole: one fault or one wait, however many causes it had. Within that stop, it goes to the cause with the most seconds in it, among those whose seconds there can still be felt. Both ties go to the latest. So a stumble at the restart doesn't take the blame for the jam before it, within the limits below.
 - When a machine has run and its next wait begins with a new stop, earlier stops get no more of what's left. That's only if the new stop, taken whole, began at or after the end of the machine's previous wait of that kind.
 - If none can be felt, the wait is *unexplained*, and so are the waits that it causes.
 - Once a wait has had a second with no cause found, the rest of it is linked only in seconds when the neighbor is itself stopped, by a fault or a wait of the same kind. Its other seconds stay unexplained, whatever the delay, until the waiting machine changes state. So a one-second fault in the middle of such a wait gets one second. Being linked to a neighbor's unexplained wait doesn't set this off.
@@ -145,7 +145,10 @@ It's then treated like any routine episode, and is in the last table just once i
 - Overlapping faults share no seconds. A machine's own fault keeps its seconds, and each second of a wait goes to just one stop.
 - Without `--at`, loss is at the last machine's rate even if another machine is slower, and includes any logged waits for a slower neighbor. The same goes for a machine that `--at` names, if it isn't the slowest.
 - A log can't show why a machine waited. So a short unlogged stop can pass as routine or as a flicker, and a long routine wait is still listed.
-- A stop that a conveyor absorbed keeps its turn. If a wait begins while it can still be felt, it's blamed first, for up to its own length.
+- When something unlogged holds a machine up, a short stop can be charged up to its length plus the conveyors' delays between the two machines, since it gets what's left for as long as it can be felt. With a delay of 10 minutes, a 1 s fault can get 571 items of a 20-minute wait. The log can't settle that, but comparing `time lost` with `lasted` in the ranking shows it: doubt a fault that cost far longer than it lasted.
+- The machines' clocks must agree. If a jam is logged even a second after the wait that it caused, the wait can begin with no cause found. The jam then gets no more of it than it lasted, and the rest is unexplained.
+- Whether a machine had got over a jam is judged only by when the next stop began. A stumble that begins once the wait has ended can still take what's left of the next wait, even if that was the jam's doing. And a new fault that begins just before the wait ends can lose what's left to an earlier, longer stop.
+- A log can't show what a conveyor absorbed, so the rule for losing a turn can be wrong both ways. An unexplained stop that did cost output can lose its turn to a later fault. One that was absorbed still takes its turn if it wasn't over when the wait began, if it's at least as long as the fault's part, or if that part hasn't begun yet. An absorbed fault always keeps its turn, and a part that lost its turn can still get what's left.
 - Each second has the state of the machine's last change in it. So a stop that starts and ends within one second is dropped, and can't explain a wait.
 - A clock change in a log without offsets isn't noticed. The times are read as written.
 - A quoted cell may span lines. So two ditto marks (`"`) make one cell of the rows between them.

@@ -34,15 +34,17 @@ README.md gives the rule for each.
 - Odd and repeated options, odd CSV, far dates, a leap second, a file cut short, the same rows twice, links, pipes, a full disk, and each gap that README.md or NOTES.md names and the owner hasn't settled. Nothing panicked.
 - A million flickers, faults or random changes, a huge delay, and a line of 50,000 machines. The worst took 3.2 s and 540 MB.
 
-### Cases for the owner to decide
-Each follows a rule in README.md or NOTES.md, but could mislead a supervisor. The worst is first. `a` feeds `b`, both make 60 items a minute, and the conveyor holds 600.
+### Cases for the owner, all since settled
+The first two were mended, and README.md gives their rules. The rest stay as built.
+
+Each followed a rule in README.md or NOTES.md, but could mislead a supervisor. The worst is first. `a` feeds `b`, both make 60 items a minute, and the conveyor holds 600.
 
 | Input | What it does | To decide |
 |-|-|-|
 | With `--flicker 2`, `a` is starved for 2 s every 20 s, 27 times from 08:00:10, and `b` keeps running. `a` jams from 08:09:00 to 08:10:00, and `b` is starved from 08:09:10 to 08:10:10 | The jam loses 6 items, and 54 are unexplained. Each flicker takes 2 s of `b`'s wait, so it has lost output, and all 27 are printed | Should a flicker keep its turn, as other absorbed stops do? Changing that under `--flicker` alone would break rule 12 |
 | `a` jams from 08:00:00 to 08:01:00, and stumbles from 08:01:02 to 08:01:04. `b` is starved from 08:00:10 to 08:03:01, but runs for 1 s at 08:01:10 | The stumble is ranked first, 110 items to 60. If `b` runs a second earlier, the jam is first, 168 to 2 | Should the jam still get what's left? NOTES.md says that it gets no more, but README.md says without exception that a stumble doesn't take a jam's blame |
 | `b` is starved from 08:00 to 08:20, but shows `blocked` for 1 s at 08:05:10. `a` faults for 1 s at 08:05:00 | That fault is charged 591 items, even with `--flicker 2`. Without the flicker it gets 1 | Should a flicker begin a new wait, which has the delay again? |
-| With `--flicker 2`, `b` is starved for 1 s | It's printed, as 1 item lost, though the ticket makes it routine | The open question in NOTES.md |
+| With `--flicker 2`, `b` is starved for 1 s | It's printed, as 1 item lost, though the ticket makes it routine | Should a flicker that lost output be set aside? |
 | `b` logs `fault,jam` at 08:00, `fault` at 08:01, `fault,door` at 08:09 and `running` at 08:10 | The jam loses 540 items and the door 60. With `door` on the 08:01 row too, it's the other way round | Should rule 9 cover a fault that directly follows another? The 08:01 row may only be a repeat |
 | With `--flicker 2`, and `c` after `b`, `b` is blocked for 1 s, and then `a` for 10 minutes | No episode is printed. The 10 minutes show only in the last two tables | Should so long a wait be set aside with its flicker? The ticket says that it is |
 | Two newest-first exports in one file, each with `b` running at 09:00:00, running at 08:00:00 and `fault` at 08:00:00 | The file isn't newest first, so it has an hour's fault of 3600 items, with no warning | Should a log that's nearly newest first get a note? |
@@ -56,7 +58,7 @@ Each follows a rule in README.md or NOTES.md, but could mislead a supervisor. Th
 
 In the examples, `a` feeds `b`, which feeds `c` if there is one. Each makes 60 items a minute, and each conveyor holds 600.
 
-### Bug, not yet fixed
+### Bug, since fixed
 **A stumble two machines away gives a jam's loss to another machine's fault, and reverses the ranking.**
 
     machine,rate,capacity
@@ -79,8 +81,10 @@ In the examples, `a` feeds `b`, which feeds `c` if there is one. Each makes 60 i
 - **It printed** door 220, jam 118 and stumble 2. Without the stumble's two rows, it prints jam 270 and door 70. So a 2 s stumble moves 150 items between two other faults, though `b` and `c` logged just the same.
 - A 1 s flicker of `a`'s in place of the stumble does it too, even with `--flicker 2`. So do backups, on the mirrored line with `--at a`.
 
-### More cases for the owner to decide
-Each follows a written rule, but could mislead a supervisor. The worst is first.
+### More cases for the owner, all since settled
+A heading such as `Delay (s)` is now refused. The rest stay as built, and README.md's "Limits" warns of short stops and of clocks.
+
+Each followed a written rule, but could mislead a supervisor. The worst is first.
 
 | Input | What it does | To decide |
 |-|-|-|

@@ -579,6 +579,45 @@ test "an unexplained stop that's as long as the later fault keeps its turn" with
   })
 }
 
+test "a blip can be charged its length and the delay, if nothing else explains a wait"
+    with scenarios {
+  with_tool(() => {
+    log = """
+      time,machine,state,reason
+      2027-01-06 08:00:00,a,fault,blip
+      2027-01-06 08:00:01,a,running,
+      2027-01-06 08:00:30,b,starved,
+      2027-01-06 08:20:30,b,running,
+      """
+
+    report = """
+      Line: a > b
+      Log:  2027-01-06 08:00:00 to 2027-01-06 08:20:30
+
+      Episode 1: a fault (blip), 571.0 items lost
+        08:00:00 to 08:00:01        1s  a  fault
+        08:00:30 to 08:10:01     9m31s  b  starved by a
+
+      Episode 2: unexplained, b ran empty, 629.0 items lost
+        08:10:01 to 08:20:30    10m29s  b  starved, no cause found upstream
+
+      Original faults, by output lost at b
+        rank         items lost  time lost  lasted  episode  started   machine  reason
+        1                 571.0      9m31s      1s        1  08:00:00  a        blip
+        unexplained       629.0     10m29s
+        total            1200.0     20m00s
+
+      Stopped time, by machine
+        machine  own faults  other faults  unexplained   total
+        a                1s            0s           0s      1s
+        b                0s         9m31s       10m29s  20m00s
+
+      """
+
+    expect run_command("ab.csv -", input: log) == CommandResult { stdout: report }
+  })
+}
+
 test "a log that's newest first is read from the bottom up" with scenarios {
   with_tool(() => {
     log = """
