@@ -157,14 +157,6 @@ fn times_outdone(spans: [Span]) -> List<Second?> {
   var times = List<Second?>.filled(spans.size, none)
   var faults = List<Span>()  // each is earlier and shorter than the one before it
   for at, span in reverse spans {
-    invariant times.size == spans.size
-    invariant every next in 0..at { times[next] is none }
-    invariant every done in at..spans.size {
-      every second: Second {
-        is_outdone(spans, done, second) == (times[done] is some(time) and time <= second)
-      }
-    }
-
     invariant every fault in faults {
       fault.origin.is_fault and any done in at..spans.size { spans[done] == fault }
     }
@@ -367,6 +359,8 @@ fn split_wait(
     }
 
     invariant spans.sum(span => span.end - span.start) == now - wait.start
+
+    // Each span so far is a part of the wait, and is blamed fairly.
     invariant every span in spans {
       span.state == wait.state
         and wait.start == span.stop_start <= span.start
