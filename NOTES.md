@@ -1,10 +1,9 @@
 # Notes
 
-## Open questions about the spec
-- Should a machine's first wait of a kind shut earlier stops out of what's left, as a later wait does when it begins with a new stop? The ticket allows that only after a previous wait, so a first wait doesn't. It only matters if every part of a longer stop that can still be felt has lost its turn. That stop then gets what's left of a first wait, where the fault would get it in a later one.
-
 ## Rules that must always hold
-1. Every second that a machine stood still is counted exactly once, for one original fault or as unexplained. No second of running is counted.
+Comments in the code cite these by number. README.md explains the words that they use.
+
+1. Every second that a machine stood still is counted exactly once, for one original fault or as unexplained. It's in one printed episode, or else in the routine table. No second of running is counted.
 2. Running empty is only blamed on something upstream, and backing up only on something downstream.
 3. No second is blamed on a fault that started after it.
 4. Blame never skips a machine or outlasts a conveyor: a wait is only blamed on a fault that had stopped the next machine along, at most the conveyor's delay earlier.
@@ -13,32 +12,36 @@
 7. A fault that begins while its neighbor is already waiting with no cause found never gets more of that wait than it lasted.
 8. A log in time order, with at least two different times, gives the same report when its rows are turned upside down.
 9. The report is the same whether a fault's reason is on its first row or is entered later in that fault.
-10. Setting routine waits aside never hides a fault or any lost output. Each stopped second is in exactly one printed episode or else counted once in the routine table.
-11. `--at` changes no blame: the table of stopped time by machine is the same with it or without it.
-12. `--flicker` changes no blame: the table of stopped time by machine is the same with it or without it.
-13. Without `--flicker`, no episode is routine just for being short.
-14. An unexplained stop that the conveyor absorbed never begins a turn ahead of a later, longer fault that has begun.
-15. Turns and what's left only move blame between stops that can be felt. They never change which seconds are linked.
+10. Setting routine waits aside never hides a fault or any lost output.
+11. Neither `--at` nor `--flicker` changes any blame: the table of stopped time by machine is the same with them or without them.
+12. An unexplained stop that the conveyor absorbed never begins a turn ahead of a later, longer fault that has begun.
 
 ## Other rules
-- A machine counts as running until its first row. The report notes one that has no rows, or is still stopped at the end.
+These are the ones that neither SPEC.md nor README.md gives.
+
+### Reading the files and the options
+- Column names and states may be in any case, but machine names have to match exactly. Cells are trimmed, and other columns and blank rows are ignored. A column that's used can't be there twice. Files are UTF-8, separated by commas, semicolons, tabs or bars.
+- Of LINE's misnamed delay headings, in any case, the first is quoted, even if its cells are empty. A missing or repeated column is reported before that, and a mistake in a row after it.
+- A rate is above 0, with at most three decimal places. A capacity or a delay is a whole number, and may be 0.
+- A machine counts as running until its first row.
 - Fractions of a second only order the rows, to the microsecond. Times in the same microsecond count as the same, also in deciding whether a log is newest first.
 - A row that repeats a machine's state continues its stop. A fault row with no reason continues the fault before it, so a fault that directly follows another begins at the row that gives its reason. Other states' reasons are ignored.
-- A log can't mix times with and without offsets, and `--end` has to match it and can't be before its last change. Times are printed with the offset of the earliest change, and with dates only if the log crosses midnight. One that this offset takes past the year 9999 is printed as that year's last second.
-- Column names and states may be in any case, but machine names have to match exactly. Cells are trimmed, and other columns and blank rows are ignored. A column that's used can't be there twice. Files are UTF-8, separated by commas, semicolons, tabs or bars.
-- If LINE has no `delay` column, the first heading that contains "delay" in any case is quoted and refused, even if its cells are empty. A missing or repeated column is reported before that, and a mistake in a row after it.
-- A rate is above 0, with at most three decimal places. A capacity or a delay is a whole number, and may be 0. A delay from a capacity is rounded up to a whole second.
-- If the waiting machine runs and then waits again, the neighbor's next stop is blamed first, if it has begun. The stop whose turn was interrupted then gets the rest of its length, while it can still be felt. A turn simply goes on after the waiting machine's own fault, or its wait of the other kind.
-- Once a wait has had a second with no cause, each linked second of it goes to the stop that the neighbor is in, and counts toward that stop's turn. The machine's next wait has the delay again. A change of state that's undone within the same second doesn't begin a new wait.
-- A part that lost its turn never gets it back, but still counts in its stop, and can get what's left. A wait begins with the first part that keeps its turn. A turn that has begun is never lost.
-- For what's left of a wait, a stop and a cause's seconds in it are counted in full, even those that can no longer be felt. Of two causes that tie, the latest is the one with the later last second in that stop.
-- A new stop only shuts earlier ones out of what's left if the machine has run since a previous wait of that kind, and every turn that had begun is over.
-- The unexplained parts of one wait are one episode, which begins at the first of them. The episodes that are printed are numbered from 1 without gaps, in the order that they began.
-- Faults that cost the same are ranked earliest first, and those that cost nothing are ranked too.
-- Each figure for items is rounded to a tenth by itself, so a column's total can differ slightly from the sum of its rows.
-- The note about a slower machine is the heading's last, and is there even if nothing stopped or the slower machine isn't in the log. It names the slowest machine, the last of them in a tie.
-- The routine table has a row for each machine with a second in a routine episode, in line order, and is left out if there are none. If every episode is routine, the tables follow the heading.
-- A wait that's cut off by the log's end is routine or not by the seconds that it has. Seconds of the same wait that went to another episode don't count.
+- A log can't mix times with and without offsets, and `--end` has to match it and can't be before its last change.
 - The name after `--at` isn't trimmed. It's checked once LINE has been read, so a wrong one is reported before any mistake in CHANGES.
-- With `--flicker SECONDS`, an unexplained episode is also routine if its first machine's seconds in it are no more than SECONDS, and it has no second of the machine where losses are counted. Without `--at`, only those are routine.
 - SECONDS is written in digits alone, with no sign or spaces, and may be of any size. A wrong one is reported before any mistake in a file.
+
+### Blame
+- If the waiting machine runs and then waits again, the neighbor's next stop is blamed first, if it has begun. The stop whose turn was interrupted then gets the rest of its length, while it can still be felt. A turn simply goes on after the waiting machine's own fault, or its wait of the other kind.
+- Once a wait has had a second with no cause, each linked second of it goes to the stop that the neighbor is in, and counts toward that stop's turn. A change of state that's undone within the same second doesn't begin a new wait.
+- A part that lost its turn never gets it back, but still counts in its stop. A wait begins with the first part that keeps its turn. A turn that has begun is never lost.
+- For what's left of a wait, a stop and a cause's seconds in it are counted in full, even those that can no longer be felt. Of two causes that tie, the latest is the one with the later last second in that stop.
+- A machine's first wait of a kind shuts no earlier stop out of what's left. A later wait only does so if every turn that had begun is over.
+
+### The report
+- The heading notes each machine that has no rows, or is still stopped at the end.
+- The note about a slower machine is the heading's last, and is there even if nothing stopped or the slower machine isn't in the log. It names the slowest machine, the last of them in a tie.
+- Times are printed with the offset of the earliest change, and with dates only if the log crosses midnight. One that this offset takes past the year 9999 is printed as that year's last second.
+- The unexplained parts of one wait are one episode, which begins at the first of them. The episodes that are printed are numbered from 1 without gaps.
+- Each figure for items is rounded to a tenth by itself, so a column's total can differ slightly from the sum of its rows.
+- A wait that's cut off by the log's end is routine or not by the seconds that it has. Seconds of the same wait that went to another episode don't count.
+- The routine table is left out if no episode is routine. If every episode is, the tables follow the heading.

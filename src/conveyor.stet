@@ -279,7 +279,7 @@ fn Turns.find_cause(
     }
   }
 
-  // Rule 14. A span that can be felt is passed over just when it has to lose its turn.
+  // Rule 12. A span that can be felt is passed over just when it has to lose its turn.
   claim every at in old @used..@used {
     @unfinished.any(turn => turn.at == at)
       == (neighbor[at].is_felt(delay, now) and not loses_turn(neighbor, at, wait, now))

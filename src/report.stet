@@ -129,7 +129,7 @@ fn Report.printed(self) -> List<Int> {
   claim result.sum(at => seconds_at(@episodes[at].effects, @counted))
     == @log.machines[@counted].stops.sum(stop => stop.end - stop.start)
 
-  // Whatever else isn't printed is in the routine table.
+  // Rule 1. Whatever else isn't printed is in the routine table.
   claim every machine, history in @log.machines {
     result.sum(at => seconds_at(@episodes[at].effects, machine))
         + routine_seconds(@episodes, @is_routine, machine, :starved)
@@ -255,7 +255,7 @@ fn Report.downtime_rows(self) -> List<List<Text>> {
   rows
 }
 
-// Rule 11.
+// Rule 11, for --at.
 pub proof fn at_changes_no_blame(layout: Layout, log: ChangeLog, chosen: Size, flicker: Size?) {
   require log.is_of(layout), chosen < layout.machines.size
   claim if Report.new(layout, log, chosen, flicker) returns with_at
@@ -264,7 +264,7 @@ pub proof fn at_changes_no_blame(layout: Layout, log: ChangeLog, chosen: Size, f
   }
 }
 
-// Rule 12.
+// Rule 11, for --flicker.
 pub proof fn flicker_changes_no_blame(
   layout: Layout,
   log: ChangeLog,
