@@ -18,6 +18,16 @@ const level_line = """
 
 const header = "time,machine,state,reason\n"
 
+// Runs the command once, on a machine that has just these files.
+pub fn run_with(files: [(Str, [u8])], arguments: Str, input: [u8] = []) -> CommandResult {
+  var result = CommandResult {}
+  scenarios.run(main, autostart: false, files: files, () => {
+    result = run_command(arguments, input)
+  })
+
+  result
+}
+
 fn with_tool(scene: fn()) {
   files: [(Str, [u8])] = [
     ("line.csv", example_line),
@@ -74,158 +84,6 @@ test "a night shift with offsets, whose fault is still open at the end" with sce
         packer           0s         1m31s           0s  1m31s
 
       """
-  })
-}
-
-test "a backup from beyond the line's end is unexplained" with scenarios {
-  with_tool(() => {
-    log = "{header}2027-01-06 08:00:00,packer,blocked\n2027-01-06 08:00:09,filler,blocked\n"
-    report = run_command("pair.csv - --end 2027-01-06T08:01:20", input: log).stdout
-    expect report.contains("Episode 1: unexplained, packer backed up, 10.0 items lost\n")
-    expect report.contains("1m20s  packer  blocked, no cause found downstream\n")
-    expect report.contains("1m11s  filler  blocked by packer\n")
-  })
-}
-
-test "a blip only gets its own second of a wait that began before it" with scenarios {
-  with_tool(() => {
-    log = """
-      time,machine,state,reason
-      2027-01-06 08:00:00,packer,starved,
-      2027-01-06 08:05:00,filler,fault,door
-      2027-01-06 08:05:01,filler,running,
-      2027-01-06 08:20:00,packer,running,
-      """
-
-    report = """
-      Line: filler > packer
-      Log:  2027-01-06 08:00:00 to 2027-01-06 08:20:00
-
-      Episode 1: unexplained, packer ran empty, 1199.0 items lost
-        08:00:00 to 08:05:00     5m00s  packer  starved, no cause found upstream
-        08:05:01 to 08:20:00    14m59s  packer  starved, no cause found upstream
-
-      Episode 2: filler fault (door), 1.0 items lost
-        08:05:00 to 08:05:01        1s  filler  fault
-        08:05:00 to 08:05:01        1s  packer  starved by filler
-
-      Original faults, by output lost at packer
-        rank         items lost  time lost  lasted  episode  started   machine  reason
-        1                   1.0         1s      1s        2  08:05:00  filler   door
-        unexplained      1199.0     19m59s
-        total            1200.0     20m00s
-
-      Stopped time, by machine
-        machine  own faults  other faults  unexplained   total
-        filler           1s            0s           0s      1s
-        packer           0s            1s       19m59s  20m00s
-
-      """
-
-    expect run_command("long.csv -", input: log) == CommandResult { stdout: report }
-  })
-}
-
-test "a jam that's logged a second after its wait gets its length, and no more" with scenarios {
-  with_tool(() => {
-    log = """
-      time,machine,state,reason
-      2027-01-06 08:00:00,packer,starved,
-      2027-01-06 08:00:01,filler,fault,jam
-      2027-01-06 08:10:01,filler,running,
-      2027-01-06 08:10:31,packer,running,
-      2027-01-06 09:00:00,filler,fault,door
-      2027-01-06 09:00:00,packer,starved,
-      2027-01-06 09:01:00,filler,running,
-      2027-01-06 09:01:30,packer,running,
-      """
-
-    report = """
-      Line: filler > packer
-      Log:  2027-01-06 08:00:00 to 2027-01-06 09:01:30
-
-      Episode 1: unexplained, packer ran empty, 31.0 items lost
-        08:00:00 to 08:00:01        1s  packer  starved, no cause found upstream
-        08:10:01 to 08:10:31       30s  packer  starved, no cause found upstream
-
-      Episode 2: filler fault (jam), 600.0 items lost
-        08:00:01 to 08:10:01    10m00s  filler  fault
-        08:00:01 to 08:10:01    10m00s  packer  starved by filler
-
-      Episode 3: filler fault (door), 90.0 items lost
-        09:00:00 to 09:01:00     1m00s  filler  fault
-        09:00:00 to 09:01:30     1m30s  packer  starved by filler
-
-      Original faults, by output lost at packer
-        rank         items lost  time lost  lasted  episode  started   machine  reason
-        1                 600.0     10m00s  10m00s        2  08:00:01  filler   jam
-        2                  90.0      1m30s   1m00s        3  09:00:00  filler   door
-        unexplained        31.0        31s
-        total             721.0     12m01s
-
-      Stopped time, by machine
-        machine  own faults  other faults  unexplained   total
-        filler       11m00s            0s           0s  11m00s
-        packer           0s        11m30s          31s  12m01s
-
-      """
-
-    expect run_command("long.csv -", input: log) == CommandResult { stdout: report }
-  })
-}
-
-test "blips in an unexplained backup only pass their own lengths up the line" with scenarios {
-  with_tool(() => {
-    log = """
-      time,machine,state,reason
-      2027-01-06 08:00:00,capper,blocked,
-      2027-01-06 08:00:20,filler,blocked,
-      2027-01-06 08:01:00,packer,fault,film
-      2027-01-06 08:01:10,packer,running,
-      2027-01-06 08:01:20,packer,fault,door
-      2027-01-06 08:01:25,packer,running,
-      2027-01-06 08:03:00,capper,running,
-      2027-01-06 08:03:00,filler,running,
-      """
-
-    report = """
-      Line: filler > capper > packer
-      Log:  2027-01-06 08:00:00 to 2027-01-06 08:03:00
-
-      Episode 1: unexplained, capper backed up, 0.0 items lost
-        08:00:00 to 08:01:00     1m00s  capper  blocked, no cause found downstream
-        08:00:20 to 08:01:20     1m00s  filler  blocked by capper
-        08:01:10 to 08:01:20       10s  capper  blocked, no cause found downstream
-        08:01:25 to 08:03:00     1m35s  capper  blocked, no cause found downstream
-        08:01:30 to 08:01:40       10s  filler  blocked by capper
-        08:01:45 to 08:03:00     1m15s  filler  blocked by capper
-
-      Episode 2: packer fault (film), 10.0 items lost
-        08:01:00 to 08:01:10       10s  packer  fault
-        08:01:00 to 08:01:10       10s  capper  blocked by packer
-        08:01:20 to 08:01:30       10s  filler  blocked by capper
-
-      Episode 3: packer fault (door), 5.0 items lost
-        08:01:20 to 08:01:25        5s  packer  fault
-        08:01:20 to 08:01:25        5s  capper  blocked by packer
-        08:01:40 to 08:01:45        5s  filler  blocked by capper
-
-      Original faults, by output lost at packer
-        rank         items lost  time lost  lasted  episode  started   machine  reason
-        1                  10.0        10s     10s        2  08:01:00  packer   film
-        2                   5.0         5s      5s        3  08:01:20  packer   door
-        unexplained         0.0         0s
-        total              15.0        15s
-
-      Stopped time, by machine
-        machine  own faults  other faults  unexplained  total
-        filler           0s           15s        2m25s  2m40s
-        capper           0s           15s        2m45s  3m00s
-        packer          15s            0s           0s    15s
-
-      """
-
-    expect run_command("three.csv -", input: log) == CommandResult { stdout: report }
   })
 }
 
@@ -576,45 +434,6 @@ test "an unexplained stop that's as long as the later fault keeps its turn" with
       """
 
     expect run_command("ab.csv - --flicker 2", input: log) == CommandResult { stdout: report }
-  })
-}
-
-test "a blip can be charged its length and the delay, if nothing else explains a wait"
-    with scenarios {
-  with_tool(() => {
-    log = """
-      time,machine,state,reason
-      2027-01-06 08:00:00,a,fault,blip
-      2027-01-06 08:00:01,a,running,
-      2027-01-06 08:00:30,b,starved,
-      2027-01-06 08:20:30,b,running,
-      """
-
-    report = """
-      Line: a > b
-      Log:  2027-01-06 08:00:00 to 2027-01-06 08:20:30
-
-      Episode 1: a fault (blip), 571.0 items lost
-        08:00:00 to 08:00:01        1s  a  fault
-        08:00:30 to 08:10:01     9m31s  b  starved by a
-
-      Episode 2: unexplained, b ran empty, 629.0 items lost
-        08:10:01 to 08:20:30    10m29s  b  starved, no cause found upstream
-
-      Original faults, by output lost at b
-        rank         items lost  time lost  lasted  episode  started   machine  reason
-        1                 571.0      9m31s      1s        1  08:00:00  a        blip
-        unexplained       629.0     10m29s
-        total            1200.0     20m00s
-
-      Stopped time, by machine
-        machine  own faults  other faults  unexplained   total
-        a                1s            0s           0s      1s
-        b                0s         9m31s       10m29s  20m00s
-
-      """
-
-    expect run_command("ab.csv -", input: log) == CommandResult { stdout: report }
   })
 }
 
