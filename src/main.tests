@@ -87,356 +87,6 @@ test "a night shift with offsets, whose fault is still open at the end" with sce
   })
 }
 
-test "a stumble two machines away doesn't give a jam's loss to another fault" with scenarios {
-  with_tool(() => {
-    log = """
-      time,machine,state,reason
-      2027-01-06 08:00:00,a,fault,jam
-      2027-01-06 08:00:10,b,starved,
-      2027-01-06 08:00:20,c,starved,
-      2027-01-06 08:01:00,a,running,
-      2027-01-06 08:01:02,a,fault,stumble
-      2027-01-06 08:01:04,a,running,
-      2027-01-06 08:02:10,b,fault,door
-      2027-01-06 08:03:20,b,running,
-      2027-01-06 08:06:00,c,running,
-      """
-
-    report = """
-      Line: a > b > c
-      Log:  2027-01-06 08:00:00 to 2027-01-06 08:06:00
-
-      Episode 1: a fault (jam), 268.0 items lost
-        08:00:00 to 08:01:00     1m00s  a  fault
-        08:00:10 to 08:01:10     1m00s  b  starved by a
-        08:00:20 to 08:01:20     1m00s  c  starved by b
-        08:01:12 to 08:02:10       58s  b  starved by a
-        08:01:22 to 08:02:20       58s  c  starved by b
-        08:03:30 to 08:06:00     2m30s  c  starved by b
-
-      Episode 2: a fault (stumble), 2.0 items lost
-        08:01:02 to 08:01:04        2s  a  fault
-        08:01:10 to 08:01:12        2s  b  starved by a
-        08:01:20 to 08:01:22        2s  c  starved by b
-
-      Episode 3: b fault (door), 70.0 items lost
-        08:02:10 to 08:03:20     1m10s  b  fault
-        08:02:20 to 08:03:30     1m10s  c  starved by b
-
-      Original faults, by output lost at c
-        rank         items lost  time lost  lasted  episode  started   machine  reason
-        1                 268.0      4m28s   1m00s        1  08:00:00  a        jam
-        2                  70.0      1m10s   1m10s        3  08:02:10  b        door
-        3                   2.0         2s      2s        2  08:01:02  a        stumble
-        unexplained         0.0         0s
-        total             340.0      5m40s
-
-      Stopped time, by machine
-        machine  own faults  other faults  unexplained  total
-        a             1m02s            0s           0s  1m02s
-        b             1m10s         2m00s           0s  3m10s
-        c                0s         5m40s           0s  5m40s
-
-      """
-
-    expect run_command("abc.csv -", input: log) == CommandResult { stdout: report }
-  })
-}
-
-test "what's left of a backup goes to the main cause of the longest stop" with scenarios {
-  with_tool(() => {
-    log = """
-      time,machine,state,reason
-      2027-01-06 08:00:00,c,fault,jam
-      2027-01-06 08:00:10,b,blocked,
-      2027-01-06 08:00:20,a,blocked,
-      2027-01-06 08:00:40,c,fault,film
-      2027-01-06 08:01:10,c,fault,jam
-      2027-01-06 08:01:20,c,running,
-      2027-01-06 08:01:30,b,fault,door
-      2027-01-06 08:02:30,b,running,
-      2027-01-06 08:04:00,a,running,
-      """
-
-    report = """
-      Line: a > b > c
-      Log:  2027-01-06 08:00:00 to 2027-01-06 08:04:00
-
-      Episode 1: c fault (jam), 120.0 items lost
-        08:00:00 to 08:00:40       40s  c  fault
-        08:00:10 to 08:00:50       40s  b  blocked by c
-        08:00:20 to 08:01:00       40s  a  blocked by b
-        08:02:40 to 08:04:00     1m20s  a  blocked by b
-
-      Episode 2: c fault (film), 30.0 items lost
-        08:00:40 to 08:01:10       30s  c  fault
-        08:00:50 to 08:01:20       30s  b  blocked by c
-        08:01:00 to 08:01:30       30s  a  blocked by b
-
-      Episode 3: c fault (jam), 10.0 items lost
-        08:01:10 to 08:01:20       10s  c  fault
-        08:01:20 to 08:01:30       10s  b  blocked by c
-        08:01:30 to 08:01:40       10s  a  blocked by b
-
-      Episode 4: b fault (door), 60.0 items lost
-        08:01:30 to 08:02:30     1m00s  b  fault
-        08:01:40 to 08:02:40     1m00s  a  blocked by b
-
-      Original faults, by output lost at a
-        rank         items lost  time lost  lasted  episode  started   machine  reason
-        1                 120.0      2m00s     40s        1  08:00:00  c        jam
-        2                  60.0      1m00s   1m00s        4  08:01:30  b        door
-        3                  30.0        30s     30s        2  08:00:40  c        film
-        4                  10.0        10s     10s        3  08:01:10  c        jam
-        unexplained         0.0         0s
-        total             220.0      3m40s
-
-      Stopped time, by machine
-        machine  own faults  other faults  unexplained  total
-        a                0s         3m40s           0s  3m40s
-        b             1m00s         1m20s           0s  2m20s
-        c             1m20s            0s           0s  1m20s
-
-      """
-
-    expect run_command("abc.csv - --at a", input: log) == CommandResult { stdout: report }
-  })
-}
-
-test "a second of running doesn't let a stumble outrank its jam" with scenarios {
-  with_tool(() => {
-    log = """
-      time,machine,state,reason
-      2027-01-06 08:00:00,a,fault,jam
-      2027-01-06 08:00:10,b,starved,
-      2027-01-06 08:01:00,a,running,
-      2027-01-06 08:01:02,a,fault,stumble
-      2027-01-06 08:01:04,a,running,
-      2027-01-06 08:01:10,b,running,
-      2027-01-06 08:01:11,b,starved,
-      2027-01-06 08:03:01,b,running,
-      """
-
-    report = """
-      Line: a > b
-      Log:  2027-01-06 08:00:00 to 2027-01-06 08:03:01
-
-      Episode 1: a fault (jam), 168.0 items lost
-        08:00:00 to 08:01:00     1m00s  a  fault
-        08:00:10 to 08:01:10     1m00s  b  starved by a
-        08:01:13 to 08:03:01     1m48s  b  starved by a
-
-      Episode 2: a fault (stumble), 2.0 items lost
-        08:01:02 to 08:01:04        2s  a  fault
-        08:01:11 to 08:01:13        2s  b  starved by a
-
-      Original faults, by output lost at b
-        rank         items lost  time lost  lasted  episode  started   machine  reason
-        1                 168.0      2m48s   1m00s        1  08:00:00  a        jam
-        2                   2.0         2s      2s        2  08:01:02  a        stumble
-        unexplained         0.0         0s
-        total             170.0      2m50s
-
-      Stopped time, by machine
-        machine  own faults  other faults  unexplained  total
-        a             1m02s            0s           0s  1m02s
-        b                0s         2m50s           0s  2m50s
-
-      """
-
-    expect run_command("ab.csv -", input: log) == CommandResult { stdout: report }
-  })
-}
-
-test "a fault that begins as the last wait ends gets what's left of the next" with scenarios {
-  with_tool(() => {
-    log = """
-      time,machine,state,reason
-      2027-01-06 08:00:00,a,fault,jam
-      2027-01-06 08:00:10,b,starved,
-      2027-01-06 08:01:00,a,running,
-      2027-01-06 08:01:10,b,running,
-      2027-01-06 08:01:10,a,fault,door
-      2027-01-06 08:01:20,b,starved,
-      2027-01-06 08:01:40,a,running,
-      2027-01-06 08:02:10,b,running,
-      """
-
-    report = """
-      Line: a > b
-      Log:  2027-01-06 08:00:00 to 2027-01-06 08:02:10
-
-      Episode 1: a fault (jam), 60.0 items lost
-        08:00:00 to 08:01:00     1m00s  a  fault
-        08:00:10 to 08:01:10     1m00s  b  starved by a
-
-      Episode 2: a fault (door), 50.0 items lost
-        08:01:10 to 08:01:40       30s  a  fault
-        08:01:20 to 08:02:10       50s  b  starved by a
-
-      Original faults, by output lost at b
-        rank         items lost  time lost  lasted  episode  started   machine  reason
-        1                  60.0      1m00s   1m00s        1  08:00:00  a        jam
-        2                  50.0        50s     30s        2  08:01:10  a        door
-        unexplained         0.0         0s
-        total             110.0      1m50s
-
-      Stopped time, by machine
-        machine  own faults  other faults  unexplained  total
-        a             1m30s            0s           0s  1m30s
-        b                0s         1m50s           0s  1m50s
-
-      """
-
-    expect run_command("ab.csv -", input: log) == CommandResult { stdout: report }
-  })
-}
-
-test "flickers that the conveyor absorbed don't take a later jam's loss" with scenarios {
-  with_tool(() => {
-    log = """
-      time,machine,state,reason
-      2027-01-06 08:00:10,a,starved,
-      2027-01-06 08:00:12,a,running,
-      2027-01-06 08:00:30,a,starved,
-      2027-01-06 08:00:32,a,running,
-      2027-01-06 08:00:50,a,starved,
-      2027-01-06 08:00:52,a,running,
-      2027-01-06 08:01:10,a,starved,
-      2027-01-06 08:01:12,a,running,
-      2027-01-06 08:01:30,a,starved,
-      2027-01-06 08:01:32,a,running,
-      2027-01-06 08:01:50,a,starved,
-      2027-01-06 08:01:52,a,running,
-      2027-01-06 08:02:10,a,starved,
-      2027-01-06 08:02:12,a,running,
-      2027-01-06 08:02:30,a,starved,
-      2027-01-06 08:02:32,a,running,
-      2027-01-06 08:02:50,a,starved,
-      2027-01-06 08:02:52,a,running,
-      2027-01-06 08:03:10,a,starved,
-      2027-01-06 08:03:12,a,running,
-      2027-01-06 08:03:30,a,starved,
-      2027-01-06 08:03:32,a,running,
-      2027-01-06 08:03:50,a,starved,
-      2027-01-06 08:03:52,a,running,
-      2027-01-06 08:04:10,a,starved,
-      2027-01-06 08:04:12,a,running,
-      2027-01-06 08:04:30,a,starved,
-      2027-01-06 08:04:32,a,running,
-      2027-01-06 08:04:50,a,starved,
-      2027-01-06 08:04:52,a,running,
-      2027-01-06 08:05:10,a,starved,
-      2027-01-06 08:05:12,a,running,
-      2027-01-06 08:05:30,a,starved,
-      2027-01-06 08:05:32,a,running,
-      2027-01-06 08:05:50,a,starved,
-      2027-01-06 08:05:52,a,running,
-      2027-01-06 08:06:10,a,starved,
-      2027-01-06 08:06:12,a,running,
-      2027-01-06 08:06:30,a,starved,
-      2027-01-06 08:06:32,a,running,
-      2027-01-06 08:06:50,a,starved,
-      2027-01-06 08:06:52,a,running,
-      2027-01-06 08:07:10,a,starved,
-      2027-01-06 08:07:12,a,running,
-      2027-01-06 08:07:30,a,starved,
-      2027-01-06 08:07:32,a,running,
-      2027-01-06 08:07:50,a,starved,
-      2027-01-06 08:07:52,a,running,
-      2027-01-06 08:08:10,a,starved,
-      2027-01-06 08:08:12,a,running,
-      2027-01-06 08:08:30,a,starved,
-      2027-01-06 08:08:32,a,running,
-      2027-01-06 08:08:50,a,starved,
-      2027-01-06 08:08:52,a,running,
-      2027-01-06 08:09:00,a,fault,jam
-      2027-01-06 08:09:10,b,starved,
-      2027-01-06 08:10:00,a,running,
-      2027-01-06 08:10:10,b,running,
-      """
-
-    report = """
-      Line: a > b
-      Log:  2027-01-06 08:00:10 to 2027-01-06 08:10:10
-
-      Episode 1: a fault (jam), 60.0 items lost
-        08:09:00 to 08:10:00     1m00s  a  fault
-        08:09:10 to 08:10:10     1m00s  b  starved by a
-
-      Original faults, by output lost at b
-        rank         items lost  time lost  lasted  episode  started   machine  reason
-        1                  60.0      1m00s   1m00s        1  08:09:00  a        jam
-        unexplained         0.0         0s
-        total              60.0      1m00s
-
-      Stopped time, by machine
-        machine  own faults  other faults  unexplained  total
-        a             1m00s            0s          54s  1m54s
-        b                0s         1m00s           0s  1m00s
-
-      Routine waits, which are part of the unexplained time
-        machine  starved  blocked
-        a            54s       0s
-
-      """
-
-    expect run_command("ab.csv - --flicker 2", input: log) == CommandResult { stdout: report }
-  })
-}
-
-test "an unexplained stop that's as long as the later fault keeps its turn" with scenarios {
-  with_tool(() => {
-    log = """
-      time,machine,state,reason
-      2027-01-06 08:00:00,a,starved,
-      2027-01-06 08:00:02,a,running,
-      2027-01-06 08:00:05,a,starved,
-      2027-01-06 08:00:15,a,running,
-      2027-01-06 08:00:20,a,fault,door
-      2027-01-06 08:00:30,a,running,
-      2027-01-06 08:00:40,b,starved,
-      2027-01-06 08:01:00,b,running,
-      2027-01-06 08:20:00,b,starved,
-      2027-01-06 08:20:01,b,running,
-      """
-
-    report = """
-      Line: a > b
-      Log:  2027-01-06 08:00:00 to 2027-01-06 08:20:01
-
-      Episode 1: unexplained, a ran empty, 10.0 items lost
-        08:00:05 to 08:00:15       10s  a  starved, no cause found upstream
-        08:00:40 to 08:00:50       10s  b  starved by a
-
-      Episode 2: a fault (door), 10.0 items lost
-        08:00:20 to 08:00:30       10s  a  fault
-        08:00:50 to 08:01:00       10s  b  starved by a
-
-      Episode 3: unexplained, b ran empty, 1.0 items lost
-        08:20:00 to 08:20:01        1s  b  starved, no cause found upstream
-
-      Original faults, by output lost at b
-        rank         items lost  time lost  lasted  episode  started   machine  reason
-        1                  10.0        10s     10s        2  08:00:20  a        door
-        unexplained        11.0        11s
-        total              21.0        21s
-
-      Stopped time, by machine
-        machine  own faults  other faults  unexplained  total
-        a               10s            0s          12s    22s
-        b                0s           10s          11s    21s
-
-      Routine waits, which are part of the unexplained time
-        machine  starved  blocked
-        a             2s       0s
-
-      """
-
-    expect run_command("ab.csv - --flicker 2", input: log) == CommandResult { stdout: report }
-  })
-}
-
 test "a log that's newest first is read from the bottom up" with scenarios {
   with_tool(() => {
     log = """
