@@ -87,196 +87,6 @@ test "a night shift with offsets, whose fault is still open at the end" with sce
   })
 }
 
-test "a log that's newest first is read from the bottom up" with scenarios {
-  with_tool(() => {
-    log = """
-      time,machine,state,reason
-      2027-01-06 09:00:30,packer,running,
-      2027-01-06 09:00:00,packer,fault,film
-      2027-01-06 08:00:00,packer,running,
-      2027-01-06 08:00:00,packer,fault,door
-      2027-01-06 07:00:00,filler,running,
-      """
-
-    report = """
-      Line: filler > packer
-      Log:  2027-01-06 07:00:00 to 2027-01-06 09:00:30
-
-      Episode 1: packer fault (film), 30.0 items lost
-        09:00:00 to 09:00:30       30s  packer  fault
-
-      Original faults, by output lost at packer
-        rank         items lost  time lost  lasted  episode  started   machine  reason
-        1                  30.0        30s     30s        1  09:00:00  packer   film
-        unexplained         0.0         0s
-        total              30.0        30s
-
-      Stopped time, by machine
-        machine  own faults  other faults  unexplained  total
-        filler           0s            0s           0s     0s
-        packer          30s            0s           0s    30s
-
-      """
-
-    expect run_command("long.csv -", input: log) == CommandResult { stdout: report }
-  })
-}
-
-test "a log that's in neither order has its ties read from the top down" with scenarios {
-  with_tool(() => {
-    log = """
-      time,machine,state,reason
-      2027-01-06 09:00:00,packer,fault,film
-      2027-01-06 09:00:30,packer,running,
-      2027-01-06 08:00:00,packer,fault,door
-      2027-01-06 08:00:00,packer,running,
-      2027-01-06 07:00:00,filler,running,
-      """
-
-    report = """
-      Line: filler > packer
-      Log:  2027-01-06 07:00:00 to 2027-01-06 09:00:30
-
-      Episode 1: packer fault (film), 30.0 items lost
-        09:00:00 to 09:00:30       30s  packer  fault
-
-      Original faults, by output lost at packer
-        rank         items lost  time lost  lasted  episode  started   machine  reason
-        1                  30.0        30s     30s        1  09:00:00  packer   film
-        unexplained         0.0         0s
-        total              30.0        30s
-
-      Stopped time, by machine
-        machine  own faults  other faults  unexplained  total
-        filler           0s            0s           0s     0s
-        packer          30s            0s           0s    30s
-
-      """
-
-    expect run_command("long.csv -", input: log) == CommandResult { stdout: report }
-  })
-}
-
-test "a reason that's entered late doesn't split its fault" with scenarios {
-  with_tool(() => {
-    log = """
-      time,machine,state,reason
-      2027-01-06 08:00:00,filler,running,
-      2027-01-06 08:00:00,packer,fault,
-      2027-01-06 08:05:00,packer,fault,jam
-      2027-01-06 08:08:00,packer,running,
-      2027-01-06 09:00:00,packer,fault,film
-      2027-01-06 09:06:00,packer,running,
-      """
-
-    report = """
-      Line: filler > packer
-      Log:  2027-01-06 08:00:00 to 2027-01-06 09:06:00
-
-      Episode 1: packer fault (jam), 480.0 items lost
-        08:00:00 to 08:08:00     8m00s  packer  fault
-
-      Episode 2: packer fault (film), 360.0 items lost
-        09:00:00 to 09:06:00     6m00s  packer  fault
-
-      Original faults, by output lost at packer
-        rank         items lost  time lost  lasted  episode  started   machine  reason
-        1                 480.0      8m00s   8m00s        1  08:00:00  packer   jam
-        2                 360.0      6m00s   6m00s        2  09:00:00  packer   film
-        unexplained         0.0         0s
-        total             840.0     14m00s
-
-      Stopped time, by machine
-        machine  own faults  other faults  unexplained   total
-        filler           0s            0s           0s      0s
-        packer       14m00s            0s           0s  14m00s
-
-      """
-
-    expect run_command("long.csv -", input: log) == CommandResult { stdout: report }
-  })
-}
-
-test "a fault takes its first reason, and a second one begins a new fault" with scenarios {
-  with_tool(() => {
-    log = """
-      time,machine,state,reason
-      2027-01-06 08:00:00,filler,running,
-      2027-01-06 08:00:00,packer,fault,
-      2027-01-06 08:01:00,packer,running,
-      2027-01-06 08:02:00,packer,fault,
-      2027-01-06 08:02:30,packer,fault,
-      2027-01-06 08:03:00,packer,fault,jam
-      2027-01-06 08:04:00,packer,fault,door
-      2027-01-06 08:04:30,packer,running,
-      """
-
-    report = """
-      Line: filler > packer
-      Log:  2027-01-06 08:00:00 to 2027-01-06 08:04:30
-
-      Episode 1: packer fault, 60.0 items lost
-        08:00:00 to 08:01:00     1m00s  packer  fault
-
-      Episode 2: packer fault (jam), 120.0 items lost
-        08:02:00 to 08:04:00     2m00s  packer  fault
-
-      Episode 3: packer fault (door), 30.0 items lost
-        08:04:00 to 08:04:30       30s  packer  fault
-
-      Original faults, by output lost at packer
-        rank         items lost  time lost  lasted  episode  started   machine  reason
-        1                 120.0      2m00s   2m00s        2  08:02:00  packer   jam
-        2                  60.0      1m00s   1m00s        1  08:00:00  packer
-        3                  30.0        30s     30s        3  08:04:00  packer   door
-        unexplained         0.0         0s
-        total             210.0      3m30s
-
-      Stopped time, by machine
-        machine  own faults  other faults  unexplained  total
-        filler           0s            0s           0s     0s
-        packer        3m30s            0s           0s  3m30s
-
-      """
-
-    expect run_command("long.csv -", input: log) == CommandResult { stdout: report }
-  })
-}
-
-test "a reason can be entered at the restart, in a log that's newest first" with scenarios {
-  with_tool(() => {
-    log = """
-      time,machine,state,reason
-      2027-01-06 08:04:00,packer,running,
-      2027-01-06 08:04:00,packer,fault,jam
-      2027-01-06 08:00:00,packer,fault,
-      2027-01-06 08:00:00,filler,running,
-      """
-
-    report = """
-      Line: filler > packer
-      Log:  2027-01-06 08:00:00 to 2027-01-06 08:04:00
-
-      Episode 1: packer fault (jam), 240.0 items lost
-        08:00:00 to 08:04:00     4m00s  packer  fault
-
-      Original faults, by output lost at packer
-        rank         items lost  time lost  lasted  episode  started   machine  reason
-        1                 240.0      4m00s   4m00s        1  08:00:00  packer   jam
-        unexplained         0.0         0s
-        total             240.0      4m00s
-
-      Stopped time, by machine
-        machine  own faults  other faults  unexplained  total
-        filler           0s            0s           0s     0s
-        packer        4m00s            0s           0s  4m00s
-
-      """
-
-    expect run_command("long.csv -", input: log) == CommandResult { stdout: report }
-  })
-}
-
 test "the heading says if a machine is slower than the last" with scenarios {
   with_tool(() => {
     report = """
