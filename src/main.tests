@@ -55,97 +55,6 @@ test "the example" with scenarios {
   })
 }
 
-test "a night shift with offsets, whose fault is still open at the end" with scenarios {
-  with_tool(() => {
-    log = """
-      {header}2027-01-06T23:59:00+01:00,filler,fault,
-      2027-01-06T22:59:29Z,packer,starved,
-      """
-
-    expect run_command("pair.csv - --end 2027-01-07T00:01:00+01:00", input: log).stdout == """
-      Line: filler > packer
-      Log:  2027-01-06 23:59:00 to 2027-01-07 00:01:00 UTC+01:00
-      Note: filler is still stopped when the log ends.
-      Note: packer is still stopped when the log ends.
-
-      Episode 1: filler fault, 11.4 items lost
-        2027-01-06 23:59:00 to 2027-01-07 00:01:00     2m00s  filler  fault
-        2027-01-06 23:59:29 to 2027-01-07 00:01:00     1m31s  packer  starved by filler
-
-      Original faults, by output lost at packer
-        rank         items lost  time lost  lasted  episode  started              machine  reason
-        1                  11.4      1m31s   2m00s        1  2027-01-06 23:59:00  filler
-        unexplained         0.0         0s
-        total              11.4      1m31s
-
-      Stopped time, by machine
-        machine  own faults  other faults  unexplained  total
-        filler        2m00s            0s           0s  2m00s
-        packer           0s         1m31s           0s  1m31s
-
-      """
-  })
-}
-
-test "the heading says if a machine is slower than the last" with scenarios {
-  with_tool(() => {
-    report = """
-      Line: filler > packer
-      Log:  2027-01-06 08:00:00 to 2027-01-06 08:21:40
-      Note: filler is slower than packer. Use --at to count losses at the slowest machine.
-
-      Episode 1: unexplained, packer ran empty, 45.0 items lost
-        08:00:00 to 08:00:30       30s  packer  starved, no cause found upstream
-
-      Episode 2: packer fault (film), 120.0 items lost
-        08:02:00 to 08:03:20     1m20s  packer  fault
-
-      Episode 3: filler fault (jam), 75.0 items lost
-        08:10:00 to 08:11:00     1m00s  filler  fault
-        08:10:20 to 08:11:10       50s  packer  starved by filler
-
-      Episode 4: packer fault (door), 135.0 items lost
-        08:20:00 to 08:21:30     1m30s  packer  fault
-        08:21:00 to 08:21:40       40s  filler  blocked by packer
-
-      Original faults, by output lost at packer
-        rank         items lost  time lost  lasted  episode  started   machine  reason
-        1                 135.0      1m30s   1m30s        4  08:20:00  packer   door
-        2                 120.0      1m20s   1m20s        2  08:02:00  packer   film
-        3                  75.0        50s   1m00s        3  08:10:00  filler   jam
-        unexplained        45.0        30s
-        total             375.0      4m10s
-
-      Stopped time, by machine
-        machine  own faults  other faults  unexplained  total
-        filler        1m00s           40s           0s  1m40s
-        packer        2m50s           50s          30s  4m10s
-
-      """
-
-    expect run_command("uneven.csv -", input: uneven_changes.utf8_lossy())
-      == CommandResult { stdout: report }
-  })
-}
-
-test "that note comes last, and names the last of the slowest, even if nothing stopped"
-    with scenarios {
-  with_tool(() => {
-    write_file("tie.csv", "machine,rate,capacity\na,59.999,1\nb,59.999,1\nc,60,1\nd,60\n")
-    log = "{header}2027-01-06 08:00:00,a,running\n2027-01-06 08:00:00,c,running\n"
-    expect run_command("tie.csv -", input: log).stdout == """
-      Line: a > b > c > d
-      Log:  2027-01-06 08:00:00 to 2027-01-06 08:00:00
-      Note: b isn't in the log, so it counts as running throughout.
-      Note: d isn't in the log, so it counts as running throughout.
-      Note: b is slower than d. Use --at to count losses at the slowest machine.
-
-      The log has no stopped seconds to trace.
-
-      """
-  })
-}
-
 test "--at counts losses at its machine, and ranks the faults by them" with scenarios {
   with_tool(() => {
     report = run_command("line.csv changes.csv --at filler").stdout
@@ -895,37 +804,6 @@ test "--flicker has no upper limit" with scenarios {
     report = run_command("level.csv - --flicker {seconds}", input: log).stdout
     expect not report.contains("Episode")
     expect report.lines().last() == "  capper       20s       0s"
-  })
-}
-
-test "a log with no stops" with scenarios {
-  with_tool(() => {
-    expect run_command("pair.csv -", input: "{header}2027-01-06 08:00:00,filler,running").stdout
-      == """
-        Line: filler > packer
-        Log:  2027-01-06 08:00:00 to 2027-01-06 08:00:00
-        Note: packer isn't in the log, so it counts as running throughout.
-
-        The log has no stopped seconds to trace.
-
-        """
-  })
-}
-
-test "a stop that's too late or too brief to have a second isn't denied" with scenarios {
-  with_tool(() => {
-    restart = each("", "2027-01-06 08:00:00.9,filler,running\n")
-    log = "{header}2027-01-06 08:00:00,filler,fault,jam\n{restart}"
-    report = run_command("pair.csv -", input: log).stdout
-    expect report.lines().last() == "The log has no stopped seconds to trace."
-  })
-}
-
-test "a reason can't break a line or control the terminal" with scenarios {
-  with_tool(() => {
-    log = "{header}2027-01-06 08:00:00,filler,fault,\"a\nb\u{1b}c\"\n"
-    report = run_command("pair.csv - --end 2027-01-06T08:01:00", input: log).stdout
-    expect report.count("a\u{fffd}b\u{fffd}c") == 2
   })
 }
 

@@ -6,6 +6,15 @@ import ../main { run_with }
 
 const saved_reports = embed "reports/"
 
+// README.md's two examples. In the uneven one, the filler is slower than the packer.
+pub const example_line: [u8] = embed "../../examples/line.csv"
+pub const example_changes: [u8] = embed "../../examples/changes.csv"
+pub const uneven_line: [u8] = embed "../../examples/uneven_line.csv"
+pub const uneven_changes: [u8] = embed "../../examples/uneven_changes.csv"
+
+// Few lengths of time give a whole number of items at this packer's rate.
+pub const slow_packer_line = "machine,rate,capacity\nfiller,60,10\npacker,7.5\n"
+
 // Each machine has a name, a rate and the capacity of the conveyor after it.
 pub fn line_file(machines: [(Str, Int, Int)]) -> Text {
   rows = machines.map(((name, rate, capacity)) => "{name},{rate},{capacity},\n")

@@ -1,7 +1,9 @@
 // Waits that have no cause in the log, and what a fault near them can be charged.
 
 import server/scenarios
-import ./helpers { episodes_in, line_file, log_file, one_speed_line, report_on, saved_report }
+import ./helpers {
+  episodes_in, line_file, log_file, one_speed_line, report_on, saved_report, slow_packer_line,
+}
 
 with scenarios
 
@@ -11,8 +13,7 @@ test "a backup from beyond the line's end is unexplained" {
     08:00:09  filler  blocked
     """)
 
-  line = "machine,rate,capacity\nfiller,60,10\npacker,7.5\n"
-  report = report_on(line, log, "--end 2027-01-06T08:01:20")
+  report = report_on(slow_packer_line, log, "--end 2027-01-06T08:01:20")
   expect report.contains("Episode 1: unexplained, packer backed up, 10.0 items lost\n")
   expect report.contains("1m20s  packer  blocked, no cause found downstream\n")
   expect report.contains("1m11s  filler  blocked by packer\n")
