@@ -55,346 +55,6 @@ test "the example" with scenarios {
   })
 }
 
-test "--at counts losses at its machine, and ranks the faults by them" with scenarios {
-  with_tool(() => {
-    report = run_command("line.csv changes.csv --at filler").stdout
-    expect report.contains("Episode 1: capper fault (cap jam), 442.0 items lost\n")
-    expect report.contains("""
-      Original faults, by output lost at filler
-        rank         items lost  time lost  lasted  episode  started   machine  reason
-        1                 442.0      3m41s   4m00s        1  08:10:00  capper   cap jam
-        2                  30.0        15s     15s        2  08:25:00  filler   low level
-        3                   0.0         0s   1m30s        3  08:31:00  packer   out of cartons
-        unexplained         0.0         0s
-        total             472.0      3m56s
-      """)
-  })
-}
-
-test "--at sets a routine wait aside, and numbers the other episodes without gaps" with scenarios {
-  with_tool(() => {
-    report = """
-      Line: filler > packer
-      Log:  2027-01-06 08:00:00 to 2027-01-06 08:21:40
-
-      Episode 1: packer fault (film), 0.0 items lost
-        08:02:00 to 08:03:20     1m20s  packer  fault
-
-      Episode 2: filler fault (jam), 60.0 items lost
-        08:10:00 to 08:11:00     1m00s  filler  fault
-        08:10:20 to 08:11:10       50s  packer  starved by filler
-
-      Episode 3: packer fault (door), 40.0 items lost
-        08:20:00 to 08:21:30     1m30s  packer  fault
-        08:21:00 to 08:21:40       40s  filler  blocked by packer
-
-      Original faults, by output lost at filler
-        rank         items lost  time lost  lasted  episode  started   machine  reason
-        1                  60.0      1m00s   1m00s        2  08:10:00  filler   jam
-        2                  40.0        40s   1m30s        3  08:20:00  packer   door
-        3                   0.0         0s   1m20s        1  08:02:00  packer   film
-        unexplained         0.0         0s
-        total             100.0      1m40s
-
-      Stopped time, by machine
-        machine  own faults  other faults  unexplained  total
-        filler        1m00s           40s           0s  1m40s
-        packer        2m50s           50s          30s  4m10s
-
-      Routine waits, which are part of the unexplained time
-        machine  starved  blocked
-        packer       30s       0s
-
-      """
-
-    expect run_command("uneven.csv - --at filler", input: uneven_changes.utf8_lossy())
-      == CommandResult { stdout: report }
-  })
-}
-
-test "waits on both sides are routine up to their delays, with the waits that they cause"
-    with scenarios {
-  with_tool(() => {
-    line = """
-      machine,rate,capacity,delay
-      depal,120,40,
-      rinser,90,45,
-      filler,60,90,
-      labeler,90,60,
-      packer,120,0,
-      """
-
-    log = """
-      time,machine,state,reason
-      2027-01-06 08:00:00,filler,running,
-      2027-01-06 08:00:00,rinser,blocked,
-      2027-01-06 08:00:10,depal,blocked,
-      2027-01-06 08:00:30,rinser,running,
-      2027-01-06 08:00:45,depal,running,
-      2027-01-06 08:05:00,rinser,blocked,
-      2027-01-06 08:05:31,rinser,running,
-      2027-01-06 08:10:00,labeler,starved,
-      2027-01-06 08:10:20,packer,starved,
-      2027-01-06 08:11:00,labeler,running,
-      2027-01-06 08:11:05,packer,running,
-      2027-01-06 08:15:00,labeler,blocked,
-      2027-01-06 08:15:05,labeler,running,
-      2027-01-06 08:20:00,depal,fault,glass
-      2027-01-06 08:20:10,rinser,starved,
-      2027-01-06 08:20:30,filler,starved,
-      2027-01-06 08:21:00,depal,running,
-      2027-01-06 08:21:05,rinser,running,
-      2027-01-06 08:21:15,filler,running,
-      """
-
-    report = """
-      Line: depal > rinser > filler > labeler > packer
-      Log:  2027-01-06 08:00:00 to 2027-01-06 08:21:15
-
-      Episode 1: unexplained, rinser backed up, 0.0 items lost
-        08:05:00 to 08:05:31       31s  rinser  blocked, no cause found downstream
-
-      Episode 2: unexplained, labeler backed up, 0.0 items lost
-        08:15:00 to 08:15:05        5s  labeler  blocked, no cause found downstream
-
-      Episode 3: depal fault (glass), 45.0 items lost
-        08:20:00 to 08:21:00     1m00s  depal   fault
-        08:20:10 to 08:21:05       55s  rinser  starved by depal
-        08:20:30 to 08:21:15       45s  filler  starved by rinser
-
-      Original faults, by output lost at filler
-        rank         items lost  time lost  lasted  episode  started   machine  reason
-        1                  45.0        45s   1m00s        3  08:20:00  depal    glass
-        unexplained         0.0         0s
-        total              45.0        45s
-
-      Stopped time, by machine
-        machine  own faults  other faults  unexplained  total
-        depal         1m00s            0s          35s  1m35s
-        rinser           0s           55s        1m01s  1m56s
-        filler           0s           45s           0s    45s
-        labeler          0s            0s        1m05s  1m05s
-        packer           0s            0s          45s    45s
-
-      Routine waits, which are part of the unexplained time
-        machine  starved  blocked
-        depal         0s      35s
-        rinser        0s      30s
-        labeler    1m00s       0s
-        packer       45s       0s
-
-      """
-
-    write_file("given.csv", line)
-    expect run_command("given.csv - --at filler", input: log) == CommandResult { stdout: report }
-  })
-}
-
-test "the slower machine may be further along, but one of the same rate doesn't count"
-    with scenarios {
-  with_tool(() => {
-    line = """
-      machine,rate,capacity,delay
-      filler,60,90,
-      labeler,120,60,
-      packer,90,60,
-      wrapper,90,0,
-      """
-
-    log = """
-      time,machine,state,reason
-      2027-01-06 08:00:00,filler,running,
-      2027-01-06 08:00:00,wrapper,running,
-      2027-01-06 08:00:00,packer,starved,
-      2027-01-06 08:00:15,packer,running,
-      2027-01-06 08:01:00,labeler,blocked,
-      2027-01-06 08:01:10,labeler,running,
-      2027-01-06 08:02:00,labeler,starved,
-      2027-01-06 08:02:20,labeler,running,
-      2027-01-06 08:03:00,packer,blocked,
-      2027-01-06 08:03:05,packer,running,
-      """
-
-    report = """
-      Line: filler > labeler > packer > wrapper
-      Log:  2027-01-06 08:00:00 to 2027-01-06 08:03:05
-
-      Episode 1: unexplained, packer backed up, 0.0 items lost
-        08:03:00 to 08:03:05        5s  packer  blocked, no cause found downstream
-
-      Original faults, by output lost at filler
-        rank         items lost  time lost  lasted  episode  started  machine  reason
-        unexplained         0.0         0s
-        total               0.0         0s
-
-      Stopped time, by machine
-        machine  own faults  other faults  unexplained  total
-        filler           0s            0s           0s     0s
-        labeler          0s            0s          30s    30s
-        packer           0s            0s          20s    20s
-        wrapper          0s            0s           0s     0s
-
-      Routine waits, which are part of the unexplained time
-        machine  starved  blocked
-        labeler      20s      10s
-        packer       15s       0s
-
-      """
-
-    write_file("given.csv", line)
-    expect run_command("given.csv - --at filler", input: log) == CommandResult { stdout: report }
-  })
-}
-
-test "--at the last machine sets waits aside too, but not one that stopped it" with scenarios {
-  with_tool(() => {
-    line = """
-      machine,rate,capacity,delay
-      filler,60,90,
-      capper,60,90,
-      labeler,120,60,
-      packer,90,0,
-      """
-
-    log = """
-      time,machine,state,reason
-      2027-01-06 08:00:00,filler,running,
-      2027-01-06 08:00:00,labeler,starved,
-      2027-01-06 08:00:20,labeler,running,
-      2027-01-06 08:05:00,labeler,starved,
-      2027-01-06 08:05:10,packer,starved,
-      2027-01-06 08:05:20,labeler,running,
-      2027-01-06 08:05:22,packer,running,
-      """
-
-    report = """
-      Line: filler > capper > labeler > packer
-      Log:  2027-01-06 08:00:00 to 2027-01-06 08:05:22
-      Note: capper isn't in the log, so it counts as running throughout.
-      Note: capper is slower than packer. Use --at to count losses at the slowest machine.
-
-      Episode 1: unexplained, labeler ran empty, 18.0 items lost
-        08:05:00 to 08:05:20       20s  labeler  starved, no cause found upstream
-        08:05:10 to 08:05:22       12s  packer   starved by labeler
-
-      Original faults, by output lost at packer
-        rank         items lost  time lost  lasted  episode  started  machine  reason
-        unexplained        18.0        12s
-        total              18.0        12s
-
-      Stopped time, by machine
-        machine  own faults  other faults  unexplained  total
-        filler           0s            0s           0s     0s
-        capper           0s            0s           0s     0s
-        labeler          0s            0s          40s    40s
-        packer           0s            0s          12s    12s
-
-      Routine waits, which are part of the unexplained time
-        machine  starved  blocked
-        labeler      20s       0s
-
-      """
-
-    write_file("given.csv", line)
-    expect run_command("given.csv - --at packer", input: log) == CommandResult { stdout: report }
-  })
-}
-
-test "a wait's unexplained parts are added together, without its other seconds" with scenarios {
-  with_tool(() => {
-    line = """
-      machine,rate,capacity,delay
-      filler,45.5,600,20
-      packer,90,0,
-      """
-
-    log = """
-      time,machine,state,reason
-      2027-01-06 08:00:00,packer,starved,
-      2027-01-06 08:00:10,filler,fault,jam
-      2027-01-06 08:01:10,filler,running,
-      2027-01-06 08:01:20,packer,running,
-      2027-01-06 08:05:00,packer,starved,
-      2027-01-06 08:05:11,filler,fault,door
-      2027-01-06 08:05:18,filler,running,
-      2027-01-06 08:05:28,packer,running,
-      """
-
-    report = """
-      Line: filler > packer
-      Log:  2027-01-06 08:00:00 to 2027-01-06 08:05:28
-
-      Episode 1: filler fault (jam), 45.5 items lost
-        08:00:10 to 08:01:10     1m00s  filler  fault
-        08:00:10 to 08:01:10     1m00s  packer  starved by filler
-
-      Episode 2: unexplained, packer ran empty, 0.0 items lost
-        08:05:00 to 08:05:11       11s  packer  starved, no cause found upstream
-        08:05:18 to 08:05:28       10s  packer  starved, no cause found upstream
-
-      Episode 3: filler fault (door), 5.3 items lost
-        08:05:11 to 08:05:18        7s  filler  fault
-        08:05:11 to 08:05:18        7s  packer  starved by filler
-
-      Original faults, by output lost at filler
-        rank         items lost  time lost  lasted  episode  started   machine  reason
-        1                  45.5      1m00s   1m00s        1  08:00:10  filler   jam
-        2                   5.3         7s      7s        3  08:05:11  filler   door
-        unexplained         0.0         0s
-        total              50.8      1m07s
-
-      Stopped time, by machine
-        machine  own faults  other faults  unexplained  total
-        filler        1m07s            0s           0s  1m07s
-        packer           0s         1m07s          41s  1m48s
-
-      Routine waits, which are part of the unexplained time
-        machine  starved  blocked
-        packer       20s       0s
-
-      """
-
-    write_file("given.csv", line)
-    expect run_command("given.csv - --at filler", input: log) == CommandResult { stdout: report }
-  })
-}
-
-test "if every episode is routine, the tables follow the heading" with scenarios {
-  with_tool(() => {
-    log = """
-      time,machine,state,reason
-      2027-01-06 08:00:00,filler,running,
-      2027-01-06 08:00:00,packer,starved,
-      2027-01-06 08:00:30,packer,running,
-      2027-01-06 08:02:00,packer,starved,
-      """
-
-    report = """
-      Line: filler > packer
-      Log:  2027-01-06 08:00:00 to 2027-01-06 08:02:15
-      Note: packer is still stopped when the log ends.
-
-      Original faults, by output lost at filler
-        rank         items lost  time lost  lasted  episode  started  machine  reason
-        unexplained         0.0         0s
-        total               0.0         0s
-
-      Stopped time, by machine
-        machine  own faults  other faults  unexplained  total
-        filler           0s            0s           0s     0s
-        packer           0s            0s          45s    45s
-
-      Routine waits, which are part of the unexplained time
-        machine  starved  blocked
-        packer       45s       0s
-
-      """
-
-    expect run_command("uneven.csv - --at filler --end 2027-01-06T08:02:15", input: log)
-      == CommandResult { stdout: report }
-  })
-}
-
 test "--flicker sets aside the waits up to its length, and 0 sets none aside" with scenarios {
   with_tool(() => {
     log = """

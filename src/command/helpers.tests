@@ -54,6 +54,12 @@ pub fn episodes_in(report: Str) -> List<Text> {
   report.lines().filter_map(line => copy try line.strip_prefix("Episode ")?.cut_text(": ").1)
 }
 
+// Returns the rows of the routine table, each as a machine, its starved time and its blocked time.
+pub fn routine_waits_in(report: Str) -> List<Text> {
+  rest = report.cut_text("Routine waits").1 else return []
+  rest.lines()[2..].map(row => row.words().list().join(" "))
+}
+
 pub fn saved_report(name: Str) -> Text {
   file = saved_reports.first_where(it => it.0 == "{name}.txt") else panic("there's no such report")
   file.1.utf8_lossy()
