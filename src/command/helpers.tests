@@ -42,6 +42,11 @@ pub fn run_on(line: [u8], log: [u8], options: Str = "") -> CommandResult {
   run_with([("line.csv", line)], "line.csv - {options}", input: log)
 }
 
+// The first example is in line.csv and changes.csv.
+pub fn run_on_example(arguments: Str) -> CommandResult {
+  run_with([("line.csv", example_line), ("changes.csv", example_changes)], arguments)
+}
+
 // Returns what the command prints. It has to succeed, with nothing on standard error.
 pub fn report_on(line: [u8], log: [u8], options: Str = "") -> Text {
   result = run_on(line, log, options)
