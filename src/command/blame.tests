@@ -127,3 +127,22 @@ test "an unexplained stop that's as long as the later fault keeps its turn" {
     == ["unexplained, a ran empty, 10.0 items lost", "a fault (door), 10.0 items lost"]
   expect report == saved_report("unexplained_stop_keeps_its_turn")
 }
+
+test "a machine's first wait shuts no earlier stop out of what's left" {
+  log = log_file("""
+    08:00:20  b  starved
+    08:00:40  a  starved
+    08:01:00  a  running
+    08:01:00  b  running
+    08:01:10  b  fault door
+    08:01:20  c  starved
+    08:01:40  b  running
+    08:02:20  c  running
+    """)
+
+  // Both spans of b's wait lose their turns to the door, but that wait is the longer stop.
+  report = report_on(three_with_long_delays, log)
+  expect episodes_in(report)[1..]
+    == ["unexplained, a ran empty, 30.0 items lost", "b fault (door), 30.0 items lost"]
+  expect report == saved_report("first_wait")
+}

@@ -2,7 +2,7 @@
 
 import server/scenarios
 import ./helpers {
-  log_file, report_on, saved_report, slow_packer_line, uneven_changes, uneven_line,
+  log_file, one_speed_line, report_on, saved_report, slow_packer_line, uneven_changes, uneven_line,
 }
 
 with scenarios
@@ -67,4 +67,37 @@ test "a reason can't break a line or control the terminal" {
   log = "time,machine,state,reason\n2027-01-06 08:00:00,filler,fault,\"a\nb\u{1b}c\"\n"
   report = report_on(slow_packer_line, log, "--end 2027-01-06T08:01:00")
   expect report.count("a\u{fffd}b\u{fffd}c") == 2
+}
+
+test "times after a clock change are printed with the offset of the log's first change" {
+  log = """
+    time,machine,state,reason
+    2027-03-27T23:59:30+01:00,a,running,
+    2027-03-28T01:59:00+01:00,a,fault,jam
+    2027-03-28T01:59:20+01:00,b,starved,
+    2027-03-28T03:01:00+02:00,a,running,
+    2027-03-28T03:01:10+02:00,b,running,
+    """
+
+  report = report_on(one_speed_line(["a", "b"], delay_seconds: 600), log)
+  expect report.contains("2027-03-28 01:59:00 to 2027-03-28 02:01:00     2m00s  a  fault\n")
+  expect report == saved_report("clock_change")
+}
+
+test "a fault that begins as the log ends has no seconds, but has a note" {
+  log = log_file("""
+    08:00:00.2  a  fault jam
+    08:00:00.9  a  running
+    08:05:00    a  fault door
+    """)
+
+  expect report_on(one_speed_line(["a", "b"], delay_seconds: 600), log) == """
+    Line: a > b
+    Log:  2027-01-06 08:00:00 to 2027-01-06 08:05:00
+    Note: a is still stopped when the log ends.
+    Note: b isn't in the log, so it counts as running throughout.
+
+    The log has no stopped seconds to trace.
+
+    """
 }

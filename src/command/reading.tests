@@ -1,4 +1,4 @@
-// Reading the files: the order of the log's rows, and a fault's reason.
+// Reading the files: the order of the log's rows, a fault's reason, and the columns.
 
 import server/scenarios
 import ./helpers { episodes_in, log_file, one_speed_line, report_on, saved_report }
@@ -85,4 +85,22 @@ test "a reason can be entered at the restart, in a log that's newest first" {
   report = report_on(filler_and_packer, log)
   expect episodes_in(report) == ["packer fault (jam), 240.0 items lost"]
   expect report == saved_report("reason_at_the_restart")
+}
+
+test "a spreadsheet's export is read, and other columns are ignored, even Reason code" {
+  line = "\u{feff}Capacity; Machine ;Note;RATE\r\n600; a ;new belt;60\r\n;;;\r\n;b;;60\r\n"
+  log = """
+    State|Time|Machine|Reason code
+    FAULT|2027-01-06T08:00:00|a|jam
+
+    Starved|2027-01-06T08:00:10|b|
+    fault|2027-01-06T08:00:30|a|door
+    running|2027-01-06T08:01:00|a|
+    running|2027-01-06T08:01:20|b|
+
+    """
+
+  report = report_on(line, log)
+  expect episodes_in(report) == ["a fault, 70.0 items lost"]
+  expect report == saved_report("spreadsheet_export")
 }

@@ -3,8 +3,8 @@
 import server/scenarios { CommandResult }
 import ../main { run_with }
 import ./helpers {
-  example_changes, example_line, log_file, run_on, run_on_example, slow_packer_line, uneven_changes,
-  uneven_line,
+  example_changes, example_line, log_file, one_speed_line, run_on, run_on_example, slow_packer_line,
+  uneven_changes, uneven_line,
 }
 
 with scenarios
@@ -17,6 +17,18 @@ test "a mistake in a row names its file and its line" {
   files: [(Str, [u8])] = [("no_capper.csv", slow_packer_line), ("changes.csv", example_changes)]
   expect run_with(files, "no_capper.csv changes.csv")
     == refusal(1, `"changes.csv": line 3: the line has no machine "capper"`)
+}
+
+test "a name in the wrong case is refused, on the file's own line in a log that's newest first" {
+  log = log_file("""
+    08:03:00  a  running
+    08:02:00  B  starved
+    08:01:00  a  fault jam
+    08:00:00  a  running
+    """)
+
+  expect run_on(one_speed_line(["a", "b"], delay_seconds: 600), log)
+    == refusal(1, `standard input: line 3: the line has no machine "B"`)
 }
 
 test "a mistake in a file as a whole names the file, or standard input" {
@@ -41,6 +53,8 @@ test "measured delays under another heading are refused, and not ignored" {
 test "both files have to be named, and to exist" {
   expect run_on_example("line.csv").exit_code == 2
   expect run_on_example("line.csv none") == refusal(2, `"none": no such file or folder`)
+  expect run_on_example("line.csv missing.csv")
+    == refusal(2, `"missing.csv": no such file or folder`)
 }
 
 test "--end has to be a time, and not before the last change" {
@@ -48,6 +62,12 @@ test "--end has to be a time, and not before the last change" {
     == refusal(2, "--end isn't a time such as 2027-01-06 08:30:00")
   expect run_on_example("line.csv changes.csv --end 2027-01-06T08:00:00")
     == refusal(1, `"changes.csv": --end is before the last state change`)
+}
+
+test "--end can't be even a second before the last change" {
+  log = log_file("08:00:00 a fault jam\n08:01:00 a running")
+  expect run_on(one_speed_line(["a", "b"], delay_seconds: 600), log, "--end '2027-01-06 08:00:59'")
+    == refusal(1, "standard input: --end is before the last state change")
 }
 
 test "--at has to match a machine's name exactly" {

@@ -86,3 +86,18 @@ test "a blip can be charged its length and the delay, if nothing else explains a
     == ["a fault (blip), 571.0 items lost", "unexplained, b ran empty, 629.0 items lost"]
   expect report == saved_report("blip_before_a_wait")
 }
+
+test "a backup that outlasts its fault and the delay, rounded up, is unexplained from then on" {
+  // The filler takes 13.2 s to fill the conveyor.
+  line = "machine,rate,capacity,delay\nfiller,45.5,10,\npacker,45.5,0,\n"
+  log = log_file("""
+    08:00:00  packer  fault changeover
+    08:00:14  filler  blocked
+    09:05:00  packer  running
+    09:05:20  filler  running
+    """)
+
+  report = report_on(line, log)
+  expect report.contains("09:05:14 to 09:05:20        6s  filler  blocked, no cause found")
+  expect report == saved_report("hour_long_changeover")
+}
