@@ -2,29 +2,23 @@
 # Runs a million state changes through --at: a line of 20 machines whose slowest is m10. Every 96
 # seconds, each of the others waits for it for 5 seconds, and later it jams for 3.
 set -eu
+. "$(dirname "$0")/size_helpers.sh"
 
 awk 'BEGIN {
   print "machine,rate,capacity"
   for (m = 0; m < 20; m++) print "m" m "," (m == 10 ? 60 : 120) ",10"
 }' > line.csv
-awk '
-function change(t, m, state) {
-  printf "2027-01-%02d %02d:%02d:%02d,m%d,%s\n", 1 + t / 86400, t / 3600 % 24, t / 60 % 60, t % 60, m, state
-}
-BEGIN {
-  print "time,machine,state"
+write_changes '
   for (round = 0; round < 25000; round++) {
     for (m = 0; m < 20; m++) {
       start = round * 96 + (m == 10 ? 70 : m % 2 * 30)
-      change(start, m, m == 10 ? "fault" : m > 10 ? "starved" : "blocked")
-      change(start + (m == 10 ? 3 : 5), m, "running")
+      change(start, "m" m, m == 10 ? "fault" : m > 10 ? "starved" : "blocked")
+      change(start + (m == 10 ? 3 : 5), "m" m, "running")
     }
   }
-}' > changes.csv
+'
 
-start=$(date +%s)
-"$PROGRAM" line.csv changes.csv --at m10 > report
-echo "a million changes took $(( $(date +%s) - start )) s"
+write_report --at m10
 
 [ "$(grep -c '^Episode ' report)" = 25000 ]
 grep -qx 'Episode 25000: m10 fault, 3.0 items lost' report

@@ -2,25 +2,19 @@
 # Runs a million state changes through --flicker: a line of 20 machines of one speed. Every 96
 # seconds, each of them is starved for 2 seconds, and only the last one's wait loses output.
 set -eu
+. "$(dirname "$0")/size_helpers.sh"
 
 awk 'BEGIN { print "machine,rate,capacity"; for (m = 0; m < 20; m++) print "m" m ",60,1" }' > line.csv
-awk '
-function change(t, m, state) {
-  printf "2027-01-%02d %02d:%02d:%02d,m%d,%s\n", 1 + t / 86400, t / 3600 % 24, t / 60 % 60, t % 60, m, state
-}
-BEGIN {
-  print "time,machine,state"
+write_changes '
   for (round = 0; round < 25000; round++) {
     for (m = 0; m < 20; m++) {
-      change(round * 96 + m * 4, m, "starved")
-      change(round * 96 + m * 4 + 2, m, "running")
+      change(round * 96 + m * 4, "m" m, "starved")
+      change(round * 96 + m * 4 + 2, "m" m, "running")
     }
   }
-}' > changes.csv
+'
 
-start=$(date +%s)
-"$PROGRAM" line.csv changes.csv --flicker 2 > report
-echo "a million changes took $(( $(date +%s) - start )) s"
+write_report --flicker 2
 
 [ "$(grep -c '^Episode ' report)" = 25000 ]
 grep -qx 'Episode 25000: unexplained, m19 ran empty, 2.0 items lost' report

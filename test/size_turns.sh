@@ -2,14 +2,10 @@
 # Runs a million state changes that can all be felt at once, across conveyors with a huge delay.
 # a flickers 240,000 times, and then has as many faults during one wait of b's. c waits throughout.
 set -eu
+. "$(dirname "$0")/size_helpers.sh"
 
 printf 'machine,rate,capacity\na,60,9000000\nb,60,9000000\nc,60,\n' > line.csv
-awk '
-function change(t, m, state) {
-  printf "2027-01-%02d %02d:%02d:%02d,%s,%s\n", 1 + t / 86400, t / 3600 % 24, t / 60 % 60, t % 60, m, state
-}
-BEGIN {
-  print "time,machine,state"
+write_changes '
   for (t = 0; t < 480000; t += 2) {
     change(t, "a", "starved")
     change(t + 1, "a", "running")
@@ -24,11 +20,9 @@ BEGIN {
     change(t, "c", "starved")
     change(t + 59, "c", "running")
   }
-}' > changes.csv
+'
 
-start=$(date +%s)
-"$PROGRAM" line.csv changes.csv --flicker 1 > report
-echo "a million changes took $(( $(date +%s) - start )) s"
+write_report --flicker 1
 
 # Every flicker loses its turn. Each fault has 3 s of b's wait, so the last gets what's left of c's.
 [ "$(grep -c '^Episode ' report)" = 240000 ]
