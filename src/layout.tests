@@ -1,4 +1,5 @@
 import random
+import ./drawing { pick }
 
 fn delays(text: Str) -> List<(Size, Size)> {
   parse(text).machines.map(machine => (machine.upstream_delay, machine.downstream_delay))
@@ -49,8 +50,8 @@ test "columns that are ignored may have the same name" {
 fn delay_heading(edit rng: random.Rng) -> Text {
   word =
     "delay".chars.map(c => if rng.below(2) == 0 { "{c}" } else { "{c}".upper_ascii() }).join("")
-  before = rng.choice(["", "", "", "Belt ", "max_", "Ü"]) else panic("there's a choice")
-  after = rng.choice(["", "", "", " (s)", "s", "_sec"]) else panic("there's a choice")
+  before = pick(edit rng, ["", "", "", "Belt ", "max_", "Ü"])
+  after = pick(edit rng, ["", "", "", " (s)", "s", "_sec"])
   "{before}{word}{after}"
 }
 

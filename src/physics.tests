@@ -88,14 +88,15 @@ fn run_shift(take belts: List<Belt>, jams: [Jam]) -> Shift {
   Shift { log, output, worked }
 }
 
-fn line_of(belts: [Belt]) -> layout.Layout {
-  var text = "machine,rate,capacity\n"
-  for machine in 0..=belts.size {
-    capacity = belts.get(machine)?.slots.size else 0
-    text.add("m{machine},{60 / period_of(belts, machine)},{capacity}\n")
-  }
+// A mirrored line has the same machines and belts, from the last to the first.
+fn line_of(belts: [Belt], is_mirrored: Bool = false) -> layout.Layout {
+  var rows = List.filled_by(belts.size + 1, machine => {
+    belt_after = belts.get(if is_mirrored { machine - 1 } else { machine })
+    "m{machine},{60 / period_of(belts, machine)},{belt_after?.slots.size else 0}\n"
+  })
 
-  layout.parse(text)
+  if is_mirrored { rows.reverse() }
+  layout.parse("machine,rate,capacity\n{rows.join("")}")
 }
 
 fn analyze(belts: [Belt], shift: Shift) -> List<Episode> {
@@ -106,13 +107,7 @@ fn analyze(belts: [Belt], shift: Shift) -> List<Episode> {
 // Reads the same shift as one of a line that runs the other way, with empty places on its belts in
 // place of items. There each shortage is a backup.
 fn analyze_mirrored(belts: [Belt], shift: Shift) -> List<Episode> {
-  var text = "machine,rate,capacity\n"
-  for machine in reverse 0..=belts.size {
-    capacity = belts.get(machine - 1)?.slots.size else 0
-    text.add("m{machine},{60 / period_of(belts, machine)},{capacity}\n")
-  }
-
-  line = layout.parse(text)
+  line = line_of(belts, is_mirrored: true)
   log = shift.log.replace("starved", "*").replace("blocked", "starved").replace("*", "blocked")
   find(line, changes.parse(log, line))
 }

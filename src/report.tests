@@ -2,6 +2,7 @@
 
 import random
 import ./conveyor { Origin }
+import ./drawing { pick }
 import ./model
 
 const shift_seconds = 80
@@ -220,28 +221,32 @@ fn model_report(line: [Station], chosen: Size?, flicker: Size?) -> List<Text> {
   lines + model_routine_table(line, routine)
 }
 
-test "the report on two files is the model's, whatever the rates and conveyors" (seed: u64) {
-  has_at = each(false, true)
-  has_flicker = each(false, true)
-  var rng = random.new(seed)
+// A line that was drawn, what the program read from its two files, and the machine for any --at.
+data Shift { line: List<Station>, layout: Layout, log: ChangeLog, chosen: Size? }
+
+fn random_shift(edit rng: random.Rng, has_at: Bool) -> Shift {
   line = random_line(edit rng)
   parsed = layout.parse(line_file(line))
   log = changes.parse(changes_file(line, edit rng), parsed)
-  chosen: Size? = if has_at { rng.below(line.size) } else { none }
+  Shift { line, layout: parsed, log, chosen: if has_at { rng.below(line.size) } else { none } }
+}
+
+fn Shift.report(self, flicker: Size?) -> Text { write(@layout, @log, @chosen, flicker) }
+
+test "the report on two files is the model's, whatever the rates and conveyors" (seed: u64) {
+  var rng = random.new(seed)
+  shift = random_shift(edit rng, has_at: each(false, true))
+  has_flicker = each(false, true)
   flicker: Size? = if has_flicker { rng.below(12) } else { none }
-  text = write(parsed, log, chosen, flicker)
-  printed = text.lines().filter(row => not row.is_blank()).map(row => row.words().list().join(" "))
-  expect printed == model_report(line, chosen, flicker)
+  rows = shift.report(flicker).lines().filter(row => not row.is_blank())
+  expect rows.map(row => row.words().list().join(" "))
+    == model_report(shift.line, shift.chosen, flicker)
 }
 
 test "a limit of 0 for flickers changes nothing in the report" (seed: u64) {
-  has_at = each(false, true)
   var rng = random.new(seed)
-  line = random_line(edit rng)
-  parsed = layout.parse(line_file(line))
-  log = changes.parse(changes_file(line, edit rng), parsed)
-  chosen: Size? = if has_at { rng.below(line.size) } else { none }
-  expect write(parsed, log, chosen, 0) == write(parsed, log, chosen)
+  shift = random_shift(edit rng, has_at: each(false, true))
+  expect shift.report(flicker: 0) == shift.report(flicker: none)
 }
 
 // `time` is in halves of a second, and `hours_ahead` is the offset that it's written with.
@@ -257,7 +262,7 @@ fn random_entries(edit rng: random.Rng) -> List<Entry> {
       hours_ahead: rng.below(2),
       machine: rng.below(3),
       letter: ".fffsb"[rng.below(6)],
-      reason: rng.choice(["", "", "jam", "door"]) else panic("there's a choice"),
+      reason: pick(edit rng, ["", "", "jam", "door"]),
     }
   })
 }

@@ -1,6 +1,5 @@
 import random
-
-fn pick(edit rng: random.Rng, choices: [Str]) -> Text { choices[rng.below(choices.size)] }
+import ./drawing { pick }
 
 fn random_spaces(edit rng: random.Rng) -> Text { pick(edit rng, ["", " ", "\u{a0}", " \u{3000}"]) }
 
