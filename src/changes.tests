@@ -89,7 +89,7 @@ test "times with offsets are ordered by when they happened" {
   expect stops_of_a(["10-00:01,a,running", "20Z,a,fault"]) == ["20-70 fault"]
 }
 
-test "mistakes are refused" {
+test "a mistake in the log or in --end is refused" {
   expect mistake_in([]) == "0: the log has no state changes"
   expect mistake_in(["10,c,fault"]) == "2: the line has no machine \"c\""
   expect mistake_in(["10,a,idle"])

@@ -49,7 +49,7 @@ test "once a wait has had no cause, it's only linked while the neighbor is stopp
     == ["5-40 fault 0", "40-50 unexplained", "50-51 fault 1", "51-90 unexplained"]
 }
 
-test "the next wait has the delay again, and the seconds already blamed count toward a turn" {
+test "after a wait with no cause, the next has the delay, and blamed seconds count toward a turn" {
   expect blame([(100, 101)], [(90, 110), (111, 200)], 30) == [
     "90-100 unexplained",
     "100-101 fault 0",
@@ -72,14 +72,14 @@ test "a stumble at the restart doesn't take the end of a long jam" {
   expect blame([(100, 160), (165, 167)], [(130, 192)], 40) == ["130-190 fault 0", "190-192 fault 1"]
 }
 
-test "nor does it take the rest of the jam if the waiting machine runs a straggler" {
+test "a stumble doesn't take the rest of a jam if the waiting machine runs a straggler" {
   expect blame([(0, 300), (305, 307)], [(300, 310), (311, 603)], 600)
     == ["300-310 fault 0", "311-313 fault 1", "313-603 fault 0"]
   expect blame([(100, 160), (165, 167)], [(130, 135), (137, 194)], 40)
     == ["130-135 fault 0", "137-192 fault 0", "192-194 fault 1"]
 }
 
-test "nor does it take the time that items need to arrive after the jam" {
+test "a stumble doesn't take the time that items need to arrive after a jam" {
   expect blame([(0, 60), (65, 67)], [(10, 180)], 600)
     == ["10-70 fault 0", "70-72 fault 1", "72-180 fault 0"]
 }

@@ -74,7 +74,7 @@ test "a blank row may come before the header" {
   expect delays(",,\n{header}a,60,5\nb,60\n") == [(0, 5), (5, 0)]
 }
 
-test "mistakes are refused" {
+test "a mistake in the line's file is refused" {
   expect mistake_in("") == "0: the file is empty"
   expect mistake_in("machine,rate,capacity,Rate\n") == "0: the header has \"rate\" twice"
   expect mistake_in("machine,rate,capacity,delay,delay\n") == "0: the header has \"delay\" twice"

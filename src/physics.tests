@@ -223,7 +223,9 @@ test "the report's total is within an item of the output that's missing" (seed: 
   expect F64(missing) <= printed < F64(missing + 1)
 }
 
-test "so is the total at a slow machine with faster ones on both sides" (seed: u64) {
+test "the total at a slow machine between faster ones is within an item of what's missing" (
+  seed: u64,
+) {
   var rng = random.new(seed)
   belts = [4 + rng.below(3), 1 + rng.below(2)].map(period => {
     Belt { slots: List.filled(2 + rng.below(7), true), speed: 2, period }

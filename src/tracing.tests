@@ -155,14 +155,14 @@ test "a flicker loses its turn to a longer part of a wait that leads back to a f
   ])
 }
 
-test "it keeps its turn if it wasn't over, or if no longer fault has begun by then" {
+test "a flicker keeps its turn if it outlasted the wait's start, or no longer fault has begun" {
   expect_blame(9, [("ss.fff..", "??.000.."), (".sssssss", ".??00000")])
   expect_blame(9, [("ss.fff..", "??.000.."), ("..ssssss", "..??0000")])
   expect_blame(9, [("ss.ff...", "??.00..."), ("...sssss", "...??000")])
   expect_blame(9, [("s.sss.f.", "?.???.0."), ("......ss", "......??")])
 }
 
-test "the longer fault only has to begin by the time of the flicker's turn" {
+test "a flicker loses its turn to a longer fault that begins as late as that turn" {
   expect_blame(9, [("ff.s.fff..", "00.?.000.."), ("....ssssss", "....000000")])
 }
 
@@ -195,7 +195,9 @@ test "tracing agrees with a model that goes second by second" (seed: u64) {
 
 // Each machine's stops are longer than its neighbor's, so that a wait has many causes and outlasts
 // their turns.
-test "it also agrees when brief stops lead to long waits, in either direction" (seed: u64) {
+test "tracing agrees with the model when brief stops lead to long waits, in either direction" (
+  seed: u64,
+) {
   var rng = random.new(seed)
   var rows = List.filled_by(4, at => {
     model.random_row(edit rng, 120, if at == 0 { "....fs" } else { "...fssss" }, 2 + 3 * at)
