@@ -4,7 +4,7 @@ part lemmas/changes
 
 import ./clock { Time }
 import ./layout { Layout }
-import ./sheet { Mistake, Row }
+import ./sheet { Column, Mistake, Row }
 import ./stops { Second, State, Stop, stops_in_order }
 
 // A machine entered this state, which is none if it's running. Only a fault has a reason.
@@ -20,6 +20,13 @@ pub spec fn ChangeLog.is_of(self, layout: Layout) -> Bool {
   @machines.size == layout.machines.size
     and every machine in @machines { stops_in_order(machine.stops) }
 }
+
+const columns: List<Column> = [
+  Column { name: "time" },
+  Column { name: "machine" },
+  Column { name: "state" },
+  Column { name: "reason", need: :optional },
+]
 
 fn read_change(row: Row) -> Change {
   written = row.cell("time")
@@ -43,7 +50,7 @@ fn read_changes(text: Str, layout: Layout) -> List<List<Change>> {
 
   var by_machine = List.filled(layout.machines.size, List<Change>()), previous: Time? = none
   var has_risen = false, has_fallen = false
-  sheet.each_row(text, ["time", "machine", "state"], ["reason"], row => {
+  sheet.each_row(text, columns, row => {
     change = read_change(row)
     if previous is some(time) {
       if not time.is_comparable_with(change.time) {

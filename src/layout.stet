@@ -1,6 +1,6 @@
 // The machines of a line, in order, and the conveyors between them.
 
-import ./sheet { Mistake, Row }
+import ./sheet { Column, Mistake, Row }
 
 type Thousandths = Decimal(3)
 
@@ -70,6 +70,13 @@ fn Conveyor.delay(self, waiting_rate: Rate) -> Size? {
   }
 }
 
+const columns: List<Column> = [
+  Column { name: "machine" },
+  Column { name: "rate" },
+  Column { name: "capacity" },
+  Column { name: "delay", need: :optional_unless_misnamed },
+]
+
 fn read_rate(row: Row) -> Rate {
   cell = row.cell("rate")
   if Thousandths.read(cell) is some(rate) and rate > 0 { return rate }
@@ -101,7 +108,7 @@ fn connect(edit before: Machine, between: Conveyor, edit after: Machine) {
 pub fn parse(text: Str) -> Layout {
   var machines = List<Machine>(), conveyors = List<Conveyor>()
   var names = Set<Text>(), last_conveyor: Conveyor? = none
-  sheet.each_row(text, ["machine", "rate", "capacity"], ["delay"], not_to_miss: "delay", row => {
+  sheet.each_row(text, columns, row => {
     // Each machine is connected to the one before as it's added.
     invariant are_connected(machines, conveyors)
 

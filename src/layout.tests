@@ -70,6 +70,13 @@ test "a file with a heading about delays either has its delays used, or is refus
   }
 }
 
+test "a misnamed delay is reported after a repeated or missing column, and before a row" {
+  expect mistake_in("Delay (s),machine,rate,capacity,rate\n") == "0: the header has \"rate\" twice"
+  expect mistake_in("Delay (s),machine,rate\n") == "0: the header has no \"capacity\" column"
+  expect mistake_in("Delay (s);machine;rate;capacity\n;a;fast;1\n")
+    == "0: the column \"Delay (s)\" must be named \"delay\""
+}
+
 test "a blank row may come before the header" {
   expect delays(",,\n{header}a,60,5\nb,60\n") == [(0, 5), (5, 0)]
 }

@@ -6,6 +6,13 @@ import unicode
 // What's wrong with an input file, and on which line, if it's about just one.
 pub data Mistake { line: Size? = none, message: Text }
 
+// How much a file needs a column. One that's `optional_unless_misnamed` would do harm if it were
+// overlooked, so a file that lacks it can't have another heading with its name in it.
+pub type Need = required | optional | optional_unless_misnamed
+
+// A column that's read. Its name is in lowercase.
+pub data Column { name: Text, need: Need = :required }
+
 pub type Row { header: [Text], cells: [Text], line: Size }
 
 // The cell in this column, without the spaces around it. It's empty if the file has no such column,
@@ -28,40 +35,43 @@ fn next_row(edit reader: csv.Reader) -> Bool {
 
 fn name_of(heading: Str) -> Text { unicode.trim(heading).lower_ascii() }
 
-fn read_header(edit reader: csv.Reader, required: [Str], optional: [Str]) -> List<Text> {
+// Returns the name of each of the file's columns. A repeated column is reported before one that's
+// missing or misnamed, and those in the order of `columns`.
+fn read_header(edit reader: csv.Reader, columns: [Column]) -> List<Text> {
   if not next_row(edit reader) { fail Mistake { message: "the file is empty" } }
-  header = reader.row.map(heading => name_of(heading))
-  for column in required + optional {
-    if header.count(name => name == column) > 1 {
-      fail Mistake { message: "the header has \"{column}\" twice" }
+  headings = reader.row
+  header = headings.map(heading => name_of(heading))
+  for column in columns {
+    if header.count(name => name == column.name) > 1 {
+      fail Mistake { message: "the header has \"{column.name}\" twice" }
     }
   }
 
-  for column in required {
-    if not header.any(name => name == column) {
-      fail Mistake { message: "the header has no \"{column}\" column" }
+  for column in columns {
+    if header.any(name => name == column.name) { continue }
+    match column.need {
+      :required => fail Mistake { message: "the header has no \"{column.name}\" column" }
+      :optional => {}
+      :optional_unless_misnamed => if header.find_where(it => it.contains(column.name))
+          is some(at) {
+        written = unicode.trim(headings[at])
+        fail Mistake { message: "the column \"{written}\" must be named \"{column.name}\"" }
+      }
     }
   }
 
   header
 }
 
-// Fails if there's no such column, but a heading that has its name in it was likely meant for it.
-fn refuse_misnamed(headings: [Text], column: Str) {
-  if headings.any(heading => name_of(heading) == column) { return }
-  if headings.first_where(heading => name_of(heading).contains(column)) is some(heading) {
-    fail Mistake { message: "the column \"{unicode.trim(heading)}\" must be named \"{column}\"" }
-  }
-}
-
 const separators: List<csv.Separator> = [',', ';', '\t', '|']
 
-// The separator is the one that gives a good header, since blank rows can mislead a guess. If none
-// does, the guess is only used to say what's wrong.
-fn find_separator(text: Str, required: [Str]) -> csv.Separator {
+// The separator is the one that gives the required columns, since blank rows can mislead a guess.
+// If none does, the guess is only used to say what's wrong.
+fn find_separator(text: Str, columns: [Column]) -> csv.Separator {
+  required = columns.filter(column => column.need == :required)
   for separator in separators {
     var reader = csv.reader(text, separator)
-    _ = read_header(edit reader, required, []) catch _ { continue }
+    _ = read_header(edit reader, required) catch _ { continue }
     return separator
   }
 
@@ -69,19 +79,11 @@ fn find_separator(text: Str, required: [Str]) -> csv.Separator {
 }
 
 // Passes each row that isn't blank to `handle`. Columns are found by name, in any order or case,
-// and those that are neither required nor optional are ignored. `not_to_miss` is an optional column
-// that would do harm if it were ignored for being misnamed.
-pub fn each_row(
-  text: Str,
-  required: [Str],
-  optional: [Str],
-  not_to_miss: Str? = none,
-  handle: fn(Row) fails Mistake,
-) {
-  var reader = csv.reader(text, find_separator(text, required))
+// and any others are ignored.
+pub fn each_row(text: Str, columns: [Column], handle: fn(Row) fails Mistake) {
+  var reader = csv.reader(text, find_separator(text, columns))
   {
-    header = read_header(edit reader, required, optional)
-    if not_to_miss is some(column) { refuse_misnamed(reader.row, column) }
+    header = read_header(edit reader, columns)
     while next_row(edit reader) {
       row = Row { header, cells: reader.row, line: reader.line }
       if row.cells.size > header.size { fail row.mistake("the row has more cells than the header") }

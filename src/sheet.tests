@@ -31,8 +31,12 @@ test "spaces, other columns and blank rows never change what's read" (seed: u64)
     rows.push(["m{at}", "fault", pick(edit rng, ["", "cap jam"])])
   }
 
+  columns = rows[0].map(name => {
+    Column { name, need: if name == "reason" { :optional } else { :required } }
+  })
+
   var found = List<List<Text>>()
-  each_row(cluttered(rows, edit rng), ["machine", "state"], ["reason"], row => {
+  each_row(cluttered(rows, edit rng), columns, row => {
     found.push(rows[0].map(column => copy row.cell(column)))
   })
 
