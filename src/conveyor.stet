@@ -1,46 +1,7 @@
 // Links a machine's waits to the stops of its neighbor, across the conveyor between them.
 
+import ./spans { Origin, Span, is_quiet, passes_on, span_seconds, spans_in_order }
 import ./stops { Second, State, Stop, stop_seconds, stops_in_order }
-
-// The stop that a chain of waits leads back to, by its machine's position in the line and its own
-// among that machine's stops. It's an original fault, or else a wait that nothing explains.
-pub data Origin { machine: Size, stop: Size, is_fault: Bool }
-
-// A stop, or a part of one, whose seconds all have the same origin. The parts of one stop have the
-// same `stop_start`.
-pub data Span { state: State, start: Second, end: Second, origin: Origin, stop_start: Second }
-  where start < end
-
-pub fn Span.seconds(self) -> Size { @end - @start }
-
-// A stop can still be felt across a conveyor for `delay` seconds after it has ended.
-fn Span.felt_until(self, delay: Size) -> Int { @end + delay }
-
-pub spec fn Span.covers(self, state: State, second: Int) -> Bool {
-  @state == state and @start <= second < @end
-}
-
-pub spec fn Span.is_felt(self, delay: Int, second: Int) -> Bool { @start <= second < @end + delay }
-
-pub spec fn span_seconds(spans: [Span], state: State) -> Int {
-  spans.sum(span => if span.state == state { span.end - span.start } else { 0 })
-}
-
-pub spec fn spans_in_order(spans: [Span]) -> Bool {
-  every later in 0..spans.size {
-    every earlier in 0..later { spans[earlier].end <= spans[later].start }
-  }
-}
-
-// At this second, the neighbor was stopped by `origin`, or had been within the delay.
-pub spec fn passes_on(neighbor: [Span], delay: Int, second: Int, origin: Origin) -> Bool {
-  any span in neighbor { span.is_felt(delay, second) and span.origin == origin }
-}
-
-// At this second, the neighbor has no stop that could be felt.
-pub spec fn is_quiet(neighbor: [Span], delay: Int, second: Int) -> Bool {
-  every span in neighbor { not span.is_felt(delay, second) }
-}
 
 // This second is in a wait that has already had a second with no cause.
 pub spec fn has_had_no_cause(wait: Stop, neighbor: [Span], delay: Int, second: Int) -> Bool {
@@ -48,11 +9,17 @@ pub spec fn has_had_no_cause(wait: Stop, neighbor: [Span], delay: Int, second: I
 }
 
 // The span is blamed on the neighbor wherever it can be, and only otherwise on `own`.
-spec fn Span.is_blamed_fairly(self, wait: Stop, own: Origin, neighbor: [Span], delay: Int) -> Bool {
-  every second in @start..@end {
+spec fn is_blamed_fairly(
+  span: Span,
+  wait: Stop,
+  own: Origin,
+  neighbor: [Span],
+  delay: Int,
+) -> Bool {
+  every second in span.start..span.end {
     allowed = if has_had_no_cause(wait, neighbor, delay, second) { 0 } else { delay }
-    passes_on(neighbor, allowed, second, @origin)
-      or (@origin == own and is_quiet(neighbor, allowed, second))
+    passes_on(neighbor, allowed, second, span.origin)
+      or (span.origin == own and is_quiet(neighbor, allowed, second))
   }
 }
 
@@ -61,30 +28,19 @@ pub spec fn allowed_delay(stops: [Stop], neighbor: [Span], delay: Int, second: I
   if any wait in stops { has_had_no_cause(wait, neighbor, delay, second) } { 0 } else { delay }
 }
 
-// The span's origin is the stop that it's a part of.
-pub spec fn Span.is_own(self, machine: Int, stops: [Stop]) -> Bool {
-  @origin.machine == machine
-    and @origin.stop < stops.size
-    and @origin.is_fault == (@state == :fault)
-    and stops[@origin.stop].state == @state
-    and stops[@origin.stop].start == @stop_start
-    and @stop_start <= @start
-    and @end <= stops[@origin.stop].end
-}
-
 // A fault is its own origin. A wait is blamed on the neighbor if it can be, or else on itself.
-pub spec fn Span.is_linked(
-  self,
+pub spec fn is_linked(
+  span: Span,
   machine: Int,
   stops: [Stop],
   neighbor: [Span],
   delay: Int,
 ) -> Bool {
-  if @state == :fault { return @is_own(machine, stops) }
-  every second in @start..@end {
+  if span.state == :fault { return span.is_own(machine, stops) }
+  every second in span.start..span.end {
     allowed = allowed_delay(stops, neighbor, delay, second)
-    passes_on(neighbor, allowed, second, @origin)
-      or (@is_own(machine, stops) and is_quiet(neighbor, allowed, second))
+    passes_on(neighbor, allowed, second, span.origin)
+      or (span.is_own(machine, stops) and is_quiet(neighbor, allowed, second))
   }
 }
 
@@ -93,12 +49,6 @@ pub spec fn has_the_faults(spans: [Span], machine: Int, stops: [Stop]) -> Bool {
   every span: Span {
     if span.state == :fault { spans.has(span) == span.is_whole_stop(machine, stops) }
   }
-}
-
-pub spec fn Span.is_whole_stop(self, machine: Int, stops: [Stop]) -> Bool {
-  @is_own(machine, stops)
-    and @start == stops[@origin.stop].start
-    and @end == stops[@origin.stop].end
 }
 
 // What's left of a wait goes to the heaviest span that can be felt, and the latest in a tie. The
@@ -345,7 +295,7 @@ fn split_wait(
     span.state == wait.state
       and wait.start == span.stop_start <= span.start
       and span.end <= wait.end
-      and span.is_blamed_fairly(wait, own, neighbor, delay)
+      and is_blamed_fairly(span, wait, own, neighbor, delay)
   }
 
   claim every state: State, second: Second {
@@ -365,7 +315,7 @@ fn split_wait(
       span.state == wait.state
         and wait.start == span.stop_start <= span.start
         and span.end <= now
-        and span.is_blamed_fairly(wait, own, neighbor, delay)
+        and is_blamed_fairly(span, wait, own, neighbor, delay)
     }
 
     invariant every state: State, second: Second {
@@ -414,7 +364,8 @@ pub fn link(
   }
 
   claim every span in result {
-    (span.state == :fault or span.state == wait) and span.is_linked(machine, stops, neighbor, delay)
+    (span.state == :fault or span.state == wait)
+      and is_linked(span, machine, stops, neighbor, delay)
   }
 
   claim every state: State, second: Second {
@@ -448,7 +399,7 @@ pub fn link(
     // Each span so far is linked, and later stops don't change that.
     invariant every span in spans {
       (span.state == :fault or span.state == wait)
-        and span.is_linked(machine, stops, neighbor, delay)
+        and is_linked(span, machine, stops, neighbor, delay)
     }
 
     invariant every state: State, second: Second {

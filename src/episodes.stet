@@ -3,8 +3,9 @@
 part rules, lemmas/episodes
 
 import ./changes { ChangeLog }
-import ./conveyor { Origin, Span }
+import ./conveyor
 import ./layout { Layout }
+import ./spans { Origin, Span, is_quiet, passes_on, span_seconds }
 import ./stops { Second, State, Stop, stop_seconds, stops_in_order }
 import ./tracing { History, has_possible_origin, is_in_order }
 
@@ -63,7 +64,7 @@ fn effects_in_order(traced: [List<Span>]) -> List<Effect> {
 
   claim every machine, spans in traced {
     seconds_at(result, machine) == spans.sum(span => span.end - span.start)
-      and seconds_in(result, machine, :fault) == conveyor.span_seconds(spans, :fault)
+      and seconds_in(result, machine, :fault) == span_seconds(spans, :fault)
   }
 
   claim every machine, spans in traced {
@@ -90,7 +91,7 @@ fn effects_in_order(traced: [List<Span>]) -> List<Effect> {
 
     invariant every done in 0..traced.size {
       seconds_in(effects, done, :fault)
-        == if done < machine { conveyor.span_seconds(traced[done], :fault) } else { 0 }
+        == if done < machine { span_seconds(traced[done], :fault) } else { 0 }
     }
 
     invariant every done in 0..traced.size {

@@ -2,7 +2,7 @@
 // letter for each second: f, s or b for a stop, and a dot for running.
 
 import random
-import ./conveyor { Origin }
+import ./spans { Origin }
 
 // One fault or one wait.
 data Whole { start: Int, end: Int }

@@ -1,9 +1,9 @@
 // Compares whole reports, from the two files to the text, with what the model says they should be.
 
 import random
-import ./conveyor { Origin }
 import ./drawing { pick }
 import ./model
+import ./spans { Origin }
 
 const shift_seconds = 80
 

@@ -2,7 +2,8 @@
 
 part lemmas/tracing
 
-import ./conveyor { Span, has_the_faults, link, span_seconds, spans_in_order }
+import ./conveyor { has_the_faults, is_linked, link }
+import ./spans { Span, passes_on, span_seconds, spans_in_order }
 import ./stops { Second, State, Stop, stop_seconds, stops_in_order }
 
 // A machine's stops, in order, and how many seconds it can go on feeling a stop of each neighbor.
@@ -51,7 +52,7 @@ pub spec fn are_linked(
   history = line[machine]
   delay = if wait == :starved { history.upstream_delay } else { history.downstream_delay }
   every span in spans {
-    if span.state == wait { span.is_linked(machine, history.stops, neighbor, delay) }
+    if span.state == wait { is_linked(span, machine, history.stops, neighbor, delay) }
   }
 }
 

@@ -1,6 +1,6 @@
 import random
-import ./conveyor { Origin }
 import ./model
+import ./spans { Origin }
 import ./stops { State }
 
 // Builds a history from a letter for each second: f, s or b for a stop, and a dot for running.

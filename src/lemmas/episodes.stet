@@ -3,16 +3,12 @@
 part of episodes
 
 proof fn states_add_up(spans: [Span], stops: [Stop]) {
-  require every state: State {
-    conveyor.span_seconds(spans, state) == stop_seconds(stops, state)
-  }
+  require every state: State { span_seconds(spans, state) == stop_seconds(stops, state) }
 
   claim spans.sum(span => span.end - span.start) == stops.sum(stop => stop.end - stop.start)
 
   prove spans.sum(span => span.end - span.start)
-    == conveyor.span_seconds(spans, :fault)
-      + conveyor.span_seconds(spans, :starved)
-      + conveyor.span_seconds(spans, :blocked)
+    == span_seconds(spans, :fault) + span_seconds(spans, :starved) + span_seconds(spans, :blocked)
 }
 
 proof fn span_covers(spans: [Span], stops: [Stop], stop: Stop, second: Second) {
@@ -32,7 +28,7 @@ proof fn stop_is_felt_as_span(
 ) {
   require tracing.accounts_for(spans, stops, stop.state), stops.has(stop), delay >= 0
   require stop.state == :fault or stop.state == wait
-  require conveyor.is_quiet(tracing.felt_by(spans, wait), delay, second)
+  require is_quiet(tracing.felt_by(spans, wait), delay, second)
   claim not (stop.start <= second < stop.end + delay)
 
   if stop.start <= second { span_covers(spans, stops, stop, min(second, stop.end - 1)) }
@@ -57,12 +53,12 @@ proof fn quiet_means_no_cause(
     tracing.accounts_for(spans, line[effect.neighbor()].stops, state)
   }
 
-  claim conveyor.is_quiet(tracing.felt_by(spans, effect.span.state), delay, second)
+  claim is_quiet(tracing.felt_by(spans, effect.span.state), delay, second)
     == effect.has_no_cause(line, delay, second)
 
   stops = line[effect.neighbor()].stops
   wait = effect.span.state
-  if conveyor.is_quiet(tracing.felt_by(spans, wait), delay, second) {
+  if is_quiet(tracing.felt_by(spans, wait), delay, second) {
     prove every stop in stops {
       if stop.state == :fault or stop.state == wait {
         not (stop.start <= second < stop.end + delay)
@@ -107,7 +103,7 @@ proof fn effect_is_linked(
     stops = line[machine].stops
     delay = effect.delay(line)
     felt = tracing.felt_by(traced[neighbor], span.state)
-    prove span.is_linked(machine, stops, felt, delay)
+    prove conveyor.is_linked(span, machine, stops, felt, delay)
 
     prove every second in span.start..span.end {
       conveyor.allowed_delay(stops, felt, delay, second) == effect.allowed_delay(line, second)
@@ -129,7 +125,7 @@ proof fn effect_is_linked(
       prove every second in span.start..span.end {
         effect.follows_one_of(effects, effect.allowed_delay(line, second), second)
       } by {
-        prove conveyor.passes_on(felt, effect.allowed_delay(line, second), second, span.origin)
+        prove passes_on(felt, effect.allowed_delay(line, second), second, span.origin)
       }
     }
   }

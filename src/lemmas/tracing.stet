@@ -20,14 +20,14 @@ proof fn origins_pass_on(
     or is_followed(line, if wait == :starved { machine - 1 } else { machine + 1 }, neighbor, wait)
   require every span in spans {
     (span.state == :fault or span.state == wait)
-      and span.is_linked(machine, line[machine].stops, neighbor, delay)
+      and is_linked(span, machine, line[machine].stops, neighbor, delay)
   }
 
   claim every span in spans { has_possible_origin(line, machine, span) }
 
   prove every span in spans { has_possible_origin(line, machine, span) } by {
     prove span.is_own(machine, line[machine].stops)
-      or conveyor.passes_on(neighbor, delay, span.start, span.origin)
+      or passes_on(neighbor, delay, span.start, span.origin)
   }
 }
 
