@@ -1,5 +1,6 @@
 // Links a machine's waits to the stops of its neighbor, across the conveyor between them.
 
+import ./absorbed { are_times_outdone, loses_turn, times_outdone, was_absorbed }
 import ./spans { Origin, Span, is_quiet, passes_on, span_seconds, spans_in_order }
 import ./stops { Second, State, Stop, stop_seconds, stops_in_order }
 
@@ -77,66 +78,6 @@ fn weigh(spans: [Span]) -> List<Weight> {
   weights
 }
 
-// By this second, a later and longer span that leads back to a fault has begun.
-spec fn is_outdone(spans: [Span], at: Int, second: Int) -> Bool {
-  0 <= at < spans.size and any later in at + 1..spans.size {
-    spans[later].origin.is_fault
-      and spans[later].seconds() > spans[at].seconds()
-      and spans[later].start <= second
-  }
-}
-
-spec fn are_times_outdone(times: [Second?], spans: [Span]) -> Bool {
-  times.size == spans.size and every at in 0..spans.size {
-    every second: Second {
-      is_outdone(spans, at, second) == (times[at] is some(time) and time <= second)
-    }
-  }
-}
-
-// An outdone span with no cause is taken to have been absorbed, if it was over before the wait.
-spec fn loses_turn(spans: [Span], at: Int, wait: Stop, second: Int) -> Bool {
-  is_outdone(spans, at, second) and not spans[at].origin.is_fault and spans[at].end <= wait.start
-}
-
-// Returns when each span is first outdone, if it ever is.
-fn times_outdone(spans: [Span]) -> List<Second?> {
-  proved require spans_in_order(spans)
-  claim are_times_outdone(result, spans)
-
-  var times = List<Second?>.filled(spans.size, none)
-  var faults = List<Span>()  // each is earlier and shorter than the one before it
-  for at, span in reverse spans {
-    invariant every fault in faults {
-      fault.origin.is_fault and any done in at..spans.size { spans[done] == fault }
-    }
-
-    invariant every place, fault in faults {
-      every before in 0..place {
-        fault.start <= faults[before].start and fault.seconds() < faults[before].seconds()
-      }
-    }
-
-    // A fault is only dropped for one that's earlier and at least as long.
-    invariant every done in at..spans.size {
-      if spans[done].origin.is_fault {
-        any fault in faults {
-          fault.start <= spans[done].start and fault.seconds() >= spans[done].seconds()
-        }
-      }
-    }
-
-    longer = faults.partition_point(later => later.seconds() > span.seconds())
-    if longer > 0 { times[at] = faults[longer - 1].start }
-    if span.origin.is_fault {
-      faults.truncate(longer)
-      faults.push(span)
-    }
-  }
-
-  times
-}
-
 // The neighbor's span at this position has been blamed for `owed` seconds less than it lasted.
 type Turn { at: Size, owed: Int }
 
@@ -172,14 +113,6 @@ fn Turns.use_next(edit self) {
   while @heaviest.last() is some(at) and @weights[at] <= @weights[@used] { @heaviest.pop_back() }
   @heaviest.push_back(@used)
   @used += 1
-}
-
-// Whether the next span is taken to be a flicker that the conveyor absorbed.
-fn Turns.next_loses_turn(self, next: Span, wait: Stop, now: Second) -> Bool {
-  not next.origin.is_fault
-    and next.end <= wait.start
-    and @outdone[@used] is some(time)
-    and time <= now
 }
 
 fn Turns.begin_turn(edit self, next: Span) {
@@ -244,7 +177,10 @@ fn Turns.find_cause(
 
   // A machine that has run may have got over the current stop, so the next one goes first.
   if @unfinished.is_empty() or @has_run {
-    while neighbor.get(@used) is some(next) and @next_loses_turn(next, wait, now) { @use_next() }
+    while neighbor.get(@used) is some(next) and was_absorbed(next, @outdone[@used], wait, now) {
+      @use_next()
+    }
+
     if neighbor.get(@used) is some(next) and next.start <= now { @begin_turn(next) }
   }
 
