@@ -1,6 +1,7 @@
 // Links a machine's waits to the stops of its neighbor, across the conveyor between them.
 
 import ./absorbed { are_times_outdone, loses_turn, times_outdone, was_absorbed }
+import ./leftover { Candidates }
 import ./spans { Origin, Span, is_quiet, passes_on, span_seconds, spans_in_order }
 import ./stops { Second, State, Stop, stop_seconds, stops_in_order }
 
@@ -52,51 +53,23 @@ pub spec fn has_the_faults(spans: [Span], machine: Int, stops: [Stop]) -> Bool {
   }
 }
 
-// What's left of a wait goes to the heaviest span that can be felt, and the latest in a tie. The
-// fields are compared in this order.
-type Weight {
-  stop_seconds: Int,    // the length of the whole stop that the span is a part of
-  stop_start: Second,   // so that of two stops that are as long, the later wins
-  origin_seconds: Int,  // how much of that stop has the span's origin
-}
-
-Weight is Ordered
-
-fn weigh(spans: [Span]) -> List<Weight> {
-  var weights = List<Weight>()
-  for parts in spans.chunks_by(span => span.stop_start) {
-    var by_origin = Map<Origin, Int>()
-    for span in parts { by_origin.get_or_insert(span.origin, 0) += span.seconds() }
-
-    stop_seconds = parts.sum(span => span.seconds())
-    for span in parts {
-      origin_seconds = by_origin.get(span.origin) else panic("every part was counted")
-      weights.push(Weight { stop_seconds, stop_start: span.stop_start, origin_seconds })
-    }
-  }
-
-  weights
-}
-
 // The neighbor's span at this position has been blamed for `owed` seconds less than it lasted.
 type Turn { at: Size, owed: Int }
 
 // Stops cross a conveyor in order, so the neighbor's spans take turns at being blamed, each for as
-// long as it lasted, and the longest stop gets what's left. Blaming the newest would charge the end
-// of a long jam to a stumble at the restart.
+// long as it lasted, and the longest stop gets what's left.
 type Turns {
-  weights: List<Weight>,            // one for each of the neighbor's spans
-  outdone: List<Second?>,           // when each of them is outdone
-  used: Size = 0,                   // this many spans have begun their turn, lost it or got too old
-  unfinished: List<Turn> = [],      // the last is the current turn, after those that it interrupted
-  has_run: Bool = false,            // whether the waiting machine has run since its last wait ended
-  last_wait_end: Second? = none,    // when that was
-  heaviest: Deque<Size> = Deque(),  // the used spans that outweigh all those used since, in order
+  candidates: Candidates,         // the used spans that may get what's left
+  outdone: List<Second?>,         // when each of the neighbor's spans is outdone
+  used: Size = 0,                 // this many spans have begun their turn, lost it or got too old
+  unfinished: List<Turn> = [],    // the last is the current turn, after those that it interrupted
+  has_run: Bool = false,          // whether the waiting machine has run since its last wait ended
+  last_wait_end: Second? = none,  // when that was
 }
 
 spec fn Turns.have_started(self, neighbor: [Span], second: Int) -> Bool {
   @used <= neighbor.size
-    and (every at in @heaviest { at < @used })
+    and @candidates.are_before(@used)
     and (every at in 0..@used { neighbor[at].start <= second })
     and every turn in @unfinished { turn.at < @used }
 }
@@ -108,35 +81,18 @@ fn Turn.is_over(self, neighbor: [Span], delay: Size, now: Second) -> Bool {
 // Moves on from the next span, which may yet get what's left of a wait.
 fn Turns.use_next(edit self) {
   claim @used == old @used + 1
-  claim every at in @heaviest { at == old @used or (old @heaviest).has(at) }
 
-  while @heaviest.last() is some(at) and @weights[at] <= @weights[@used] { @heaviest.pop_back() }
-  @heaviest.push_back(@used)
+  @candidates.add(@used)
   @used += 1
 }
 
 fn Turns.begin_turn(edit self, next: Span) {
   // If the machine got over every earlier stop before this one began, they get no more.
   is_new = @last_wait_end is some(end) and end <= next.stop_start
-  if is_new and @has_run and @unfinished.is_empty() {
-    @heaviest.retain(at => @weights[at].stop_start == next.stop_start)
-  }
+  if is_new and @has_run and @unfinished.is_empty() { @candidates.shut_out_stops_before(next) }
 
   @unfinished.push(Turn { at: @used, owed: next.seconds() })
   @use_next()
-}
-
-// Returns the span that gets what's left of a wait. The last one that was used can still be felt.
-fn Turns.find_heaviest_felt(edit self, neighbor: [Span], delay: Size, now: Second) -> Span {
-  proved require @have_started(neighbor, now)
-  claim @have_started(neighbor, now)
-  claim neighbor.has(result) and result.is_felt(delay, now)
-
-  loop {
-    at = @heaviest.first() else panic("the last span that was used is never outweighed")
-    if now < neighbor[at].felt_until(delay) { return neighbor[at] }
-    @heaviest.pop_front()
-  }
 }
 
 // Finds the neighbor's span that's responsible for the second `now` of a wait, and the time at
@@ -195,8 +151,8 @@ fn Turns.find_cause(
   // Every turn is over.
   next_start = if @used < neighbor.size { min(neighbor[@used].start, wait.end) } else { wait.end }
   if @used == 0 or neighbor[@used - 1].felt_until(delay) <= now { return (none, next_start) }
-  heaviest = @find_heaviest_felt(neighbor, delay, now)
-  (heaviest.origin, min(heaviest.felt_until(delay), next_start))
+  longest = neighbor[@candidates.find_longest_felt(neighbor, delay, now)]
+  (longest.origin, min(longest.felt_until(delay), next_start))
 }
 
 // Adds a span, or lengthens the last one if this only continues it.
@@ -312,7 +268,7 @@ pub fn link(
   }
 
   var spans = List<Span>()
-  var turns = Turns { weights: weigh(neighbor), outdone: times_outdone(neighbor) }
+  var turns = Turns { candidates: Candidates.new(neighbor), outdone: times_outdone(neighbor) }
   for index, stop in stops {
     invariant every state: State {
       if state == :fault or state == wait {
