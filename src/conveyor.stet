@@ -1,8 +1,8 @@
 // Links a machine's waits to the stops of its neighbor, across the conveyor between them.
 // This has the rules for which seconds are linked, and turns.stet chooses among several stops.
 
-import ./spans { Origin, Span, is_quiet, passes_on, span_seconds, spans_in_order }
-import ./stops { Second, State, Stop, stop_seconds, stops_in_order }
+import ./spans { Origin, Span, is_quiet, passes_on, span_seconds, span_seconds_in, spans_in_order }
+import ./stops { Second, State, Stop, stopped_seconds_in, stops_in_order }
 import ./turns { Turns }
 
 // This second is in a wait that has already had a second with no cause.
@@ -73,7 +73,7 @@ fn split_wait(wait: Stop, own: Origin, delay: Size, edit turns: Turns) -> List<S
   proved require turns.have_started(wait.start)
   spec neighbor = (old turns).neighbor
   claim turns.have_started(wait.end)
-  claim result.sum(span => span.end - span.start) == wait.end - wait.start
+  claim span_seconds(result) == wait.end - wait.start
   claim spans_in_order(result)
   claim every span in result {
     span.state == wait.state
@@ -92,7 +92,7 @@ fn split_wait(wait: Stop, own: Origin, delay: Size, edit turns: Turns) -> List<S
       allowed == if has_had_no_cause(wait, neighbor, delay, now) { 0 } else { delay }
     }
 
-    invariant spans.sum(span => span.end - span.start) == now - wait.start
+    invariant span_seconds(spans) == now - wait.start
 
     // Each span so far is in the wait, and is blamed fairly.
     invariant every span in spans {
@@ -141,7 +141,7 @@ pub fn link(
   claim has_the_faults(result, machine, stops)
   claim every state: State {
     if state == :fault or state == wait {
-      span_seconds(result, state) == stop_seconds(stops, state)
+      span_seconds_in(result, state) == stopped_seconds_in(stops, state)
     }
   }
 
@@ -161,7 +161,7 @@ pub fn link(
   for index, stop in stops {
     invariant every state: State {
       if state == :fault or state == wait {
-        span_seconds(spans, state) == stop_seconds(stops[..index], state)
+        span_seconds_in(spans, state) == stopped_seconds_in(stops[..index], state)
       }
     }
 

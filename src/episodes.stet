@@ -5,8 +5,8 @@ part rules, lemmas/episodes
 import ./changes { ChangeLog }
 import ./conveyor
 import ./layout { Layout }
-import ./spans { Origin, Span, is_quiet, passes_on, span_seconds }
-import ./stops { Second, State, Stop, stop_seconds, stops_in_order }
+import ./spans { Origin, Span, is_quiet, passes_on, span_seconds, span_seconds_in }
+import ./stops { Second, State, Stop, stopped_seconds, stopped_seconds_in, stops_in_order }
 import ./tracing { History, has_possible_origin, is_in_order }
 
 pub data Effect { machine: Size, span: Span }
@@ -63,8 +63,8 @@ fn effects_in_order(traced: [List<Span>]) -> List<Effect> {
   }
 
   claim every machine, spans in traced {
-    seconds_at(result, machine) == spans.sum(span => span.end - span.start)
-      and seconds_in(result, machine, :fault) == span_seconds(spans, :fault)
+    seconds_at(result, machine) == span_seconds(spans)
+      and seconds_in(result, machine, :fault) == span_seconds_in(spans, :fault)
   }
 
   claim every machine, spans in traced {
@@ -85,13 +85,12 @@ fn effects_in_order(traced: [List<Span>]) -> List<Effect> {
     }
 
     invariant every done in 0..traced.size {
-      seconds_at(effects, done)
-        == if done < machine { traced[done].sum(span => span.end - span.start) } else { 0 }
+      seconds_at(effects, done) == if done < machine { span_seconds(traced[done]) } else { 0 }
     }
 
     invariant every done in 0..traced.size {
       seconds_in(effects, done, :fault)
-        == if done < machine { span_seconds(traced[done], :fault) } else { 0 }
+        == if done < machine { span_seconds_in(traced[done], :fault) } else { 0 }
     }
 
     invariant every done in 0..traced.size {
@@ -254,8 +253,7 @@ fn gather(line: [History]) -> List<Episode> {
   }
 
   prove every machine, spans in traced {
-    spans.sum(span => span.end - span.start)
-      == line[machine].stops.sum(stop => stop.end - stop.start)
+    span_seconds(spans) == stopped_seconds(line[machine].stops)
   } by {
     states_add_up(spans, line[machine].stops)
   }

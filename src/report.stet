@@ -9,7 +9,7 @@ import ./clock { Style, duration, shows_duration }
 import ./episodes { Effect, Episode, follow_the_rules, line_as_given, seconds_at }
 import ./layout { Layout, Machine, Rate }
 import ./routine { Grounds }
-import ./stops { stop_seconds }
+import ./stops { stopped_seconds, stopped_seconds_in }
 import ./totals { routine_seconds, unexplained_at }
 
 type Report {
@@ -127,14 +127,14 @@ fn Report.printed(self) -> List<Int> {
   }
 
   claim result.sum(at => seconds_at(@episodes[at].effects, @counted))
-    == @log.machines[@counted].stops.sum(stop => stop.end - stop.start)
+    == stopped_seconds(@log.machines[@counted].stops)
 
   // Rule 1. Whatever else isn't printed is in the routine table.
   claim every machine, history in @log.machines {
     result.sum(at => seconds_at(@episodes[at].effects, machine))
         + routine_seconds(@episodes, @is_routine, machine, :starved)
         + routine_seconds(@episodes, @is_routine, machine, :blocked)
-      == history.stops.sum(stop => stop.end - stop.start)
+      == stopped_seconds(history.stops)
   }
 
   printed = List.filled_by(@episodes.size, at => at).filter(at => not @is_routine[at])
@@ -142,7 +142,7 @@ fn Report.printed(self) -> List<Int> {
     printed.sum(at => seconds_at(@episodes[at].effects, machine))
         + routine_seconds(@episodes, @is_routine, machine, :starved)
         + routine_seconds(@episodes, @is_routine, machine, :blocked)
-      == history.stops.sum(stop => stop.end - stop.start)
+      == stopped_seconds(history.stops)
   } by {
     nothing_is_left_out(@episodes, @is_routine, machine)
   }
@@ -177,7 +177,7 @@ spec fn shows_loss(row: [Text], seconds: Int, rate: Rate) -> Bool {
 // Returns a header, a row for each fault, and then the unexplained loss and the total.
 fn Report.ranking_rows(self) -> List<List<Text>> {
   spec rate = @layout.machines[@counted].rate
-  spec stopped = @log.machines[@counted].stops.sum(stop => stop.end - stop.start)
+  spec stopped = stopped_seconds(@log.machines[@counted].stops)
   claim if episodes.rank(@episodes, @counted) returns ranked {
     result.size == ranked.size + 3
       and ranked.sum(at => seconds_at(@episodes[at].effects, @counted))
@@ -227,8 +227,8 @@ fn Report.ranking_rows(self) -> List<List<Text>> {
 // The row has the machine's faults and its total as the log has them, and columns that add up.
 spec fn Report.shows_downtime(self, row: [Text], machine: Int) -> Bool {
   if not (0 <= machine < @log.machines.size and row.size == 5) { return false }
-  stopped = @log.machines[machine].stops.sum(stop => stop.end - stop.start)
-  own = stop_seconds(@log.machines[machine].stops, :fault)
+  stopped = stopped_seconds(@log.machines[machine].stops)
+  own = stopped_seconds_in(@log.machines[machine].stops, :fault)
   unexplained = unexplained_at(@episodes, machine)
   row[0] == @layout.machines[machine].name
     and shows_duration(row[1], own)

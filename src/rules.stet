@@ -35,10 +35,9 @@ spec fn count_each_second_once(episodes: [Episode], line: [History]) -> Bool {
 // Rules 1 and 6, as sums. A machine's effects last as long as its stops, and so do its faults.
 spec fn hold_the_stopped_time(episodes: [Episode], line: [History]) -> Bool {
   every machine, history in line {
-    episodes.sum(episode => seconds_at(episode.effects, machine))
-        == history.stops.sum(stop => stop.end - stop.start)
+    episodes.sum(episode => seconds_at(episode.effects, machine)) == stopped_seconds(history.stops)
       and episodes.sum(episode => seconds_in(episode.effects, machine, :fault))
-        == stop_seconds(history.stops, :fault)
+        == stopped_seconds_in(history.stops, :fault)
   }
 }
 

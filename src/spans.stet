@@ -39,7 +39,9 @@ pub spec fn Span.is_whole_stop(self, machine: Int, stops: [Stop]) -> Bool {
     and @end == stops[@origin.stop].end
 }
 
-pub spec fn span_seconds(spans: [Span], state: State) -> Int {
+pub spec fn span_seconds(spans: [Span]) -> Int { spans.sum(span => span.end - span.start) }
+
+pub spec fn span_seconds_in(spans: [Span], state: State) -> Int {
   spans.sum(span => if span.state == state { span.end - span.start } else { 0 })
 }
 

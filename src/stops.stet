@@ -21,6 +21,9 @@ pub spec fn stops_in_order(stops: [Stop]) -> Bool {
   }
 }
 
-pub spec fn stop_seconds(stops: [Stop], state: State) -> Int {
+// How long the machine stood still, in any state.
+pub spec fn stopped_seconds(stops: [Stop]) -> Int { stops.sum(stop => stop.end - stop.start) }
+
+pub spec fn stopped_seconds_in(stops: [Stop], state: State) -> Int {
   stops.sum(stop => if stop.state == state { stop.end - stop.start } else { 0 })
 }

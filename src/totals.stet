@@ -6,7 +6,7 @@ import ./episodes {
   seconds_in,
 }
 import ./layout { Layout }
-import ./stops { State, Stop, stop_seconds }
+import ./stops { State, Stop, stopped_seconds, stopped_seconds_in }
 
 // A machine's stopped seconds, by what they're blamed on.
 pub data Downtime { own_faults: Size = 0, other_faults: Size = 0, unexplained: Size = 0 }
@@ -24,9 +24,9 @@ pub spec fn unexplained_at(episodes: [Episode], machine: Int) -> Int {
 
 // Its own faults and its total are as the log has them.
 pub spec fn Downtime.is_right(self, machine: Int, stops: [Stop], episodes: [Episode]) -> Bool {
-  @own_faults == stop_seconds(stops, :fault)
+  @own_faults == stopped_seconds_in(stops, :fault)
     and @unexplained == unexplained_at(episodes, machine)
-    and @own_faults + @other_faults + @unexplained == stops.sum(stop => stop.end - stop.start)
+    and @own_faults + @other_faults + @unexplained == stopped_seconds(stops)
 }
 
 pub fn downtimes(episodes: [Episode], layout: Layout, log: ChangeLog) -> List<Downtime> {
@@ -99,7 +99,7 @@ pub data Losses { total: Int, unexplained: Int }
 pub fn losses(episodes: [Episode], layout: Layout, log: ChangeLog, machine: Size) -> Losses {
   proved require log.is_of(layout), follow_the_rules(episodes, line_as_given(layout, log))
   proved require machine < log.machines.size
-  claim result.total == log.machines[machine].stops.sum(stop => stop.end - stop.start)
+  claim result.total == stopped_seconds(log.machines[machine].stops)
   claim result.unexplained == unexplained_at(episodes, machine)
   claim result.total == result.unexplained + explained_at(episodes, machine)
 

@@ -3,8 +3,8 @@
 part lemmas/tracing
 
 import ./conveyor { has_the_faults, is_linked, link }
-import ./spans { Span, passes_on, span_seconds, spans_in_order }
-import ./stops { Second, State, Stop, stop_seconds, stops_in_order }
+import ./spans { Span, passes_on, span_seconds_in, spans_in_order }
+import ./stops { Second, State, Stop, stopped_seconds_in, stops_in_order }
 
 // A machine's stops, in order, and how many seconds it can go on feeling a stop of each neighbor.
 pub data History { stops: List<Stop>, upstream_delay: Size, downstream_delay: Size }
@@ -33,7 +33,7 @@ pub spec fn has_possible_origin(line: [History], machine: Int, span: Span) -> Bo
 
 // The spans hold each second that the stops have in this state, once, and no other.
 pub spec fn accounts_for(spans: [Span], stops: [Stop], state: State) -> Bool {
-  span_seconds(spans, state) == stop_seconds(stops, state) and every second: Second {
+  span_seconds_in(spans, state) == stopped_seconds_in(stops, state) and every second: Second {
     spans.count(span => span.covers(state, second))
       == stops.count(stop => stop.covers(state, second))
   }

@@ -3,12 +3,16 @@
 part of episodes
 
 proof fn states_add_up(spans: [Span], stops: [Stop]) {
-  require every state: State { span_seconds(spans, state) == stop_seconds(stops, state) }
+  require every state: State {
+    span_seconds_in(spans, state) == stopped_seconds_in(stops, state)
+  }
 
-  claim spans.sum(span => span.end - span.start) == stops.sum(stop => stop.end - stop.start)
+  claim span_seconds(spans) == stopped_seconds(stops)
 
-  prove spans.sum(span => span.end - span.start)
-    == span_seconds(spans, :fault) + span_seconds(spans, :starved) + span_seconds(spans, :blocked)
+  prove span_seconds(spans)
+    == span_seconds_in(spans, :fault)
+      + span_seconds_in(spans, :starved)
+      + span_seconds_in(spans, :blocked)
 }
 
 proof fn span_covers(spans: [Span], stops: [Stop], stop: Stop, second: Second) {
@@ -250,5 +254,5 @@ pub proof fn hold_the_logged_time(
   require log.is_of(layout), follow_the_rules(episodes, line_as_given(layout, log))
   require 0 <= machine < log.machines.size
   claim episodes.sum(episode => seconds_at(episode.effects, machine))
-    == log.machines[machine].stops.sum(stop => stop.end - stop.start)
+    == stopped_seconds(log.machines[machine].stops)
 }

@@ -72,9 +72,9 @@ proof fn combining_loses_nothing(
         == backups.count(span => span.covers(:blocked, second))
   }
 
-  prove span_seconds(shortages, :blocked) == 0
-  prove span_seconds(blocked, :fault) == 0 and span_seconds(blocked, :starved) == 0
-  prove span_seconds(blocked, :blocked) == span_seconds(backups, :blocked)
+  prove span_seconds_in(shortages, :blocked) == 0
+  prove span_seconds_in(blocked, :fault) == 0 and span_seconds_in(blocked, :starved) == 0
+  prove span_seconds_in(blocked, :blocked) == span_seconds_in(backups, :blocked)
   prove accounts_for(both, line[machine].stops, :fault)
   prove accounts_for(both, line[machine].stops, :starved)
   prove accounts_for(both, line[machine].stops, :blocked)
