@@ -125,73 +125,31 @@ fn combine(shortages: [Span], backups: [Span]) -> List<Span> {
   shortages + backups.filter(span => span.state == :blocked)
 }
 
+// Each machine's spans hold its stopped seconds once, have possible origins, and are linked to its
+// neighbors on both sides.
+pub spec fn is_traced(line: [History], traced: [List<Span>]) -> Bool {
+  traced.size == line.size
+    and (every machine, spans in traced {
+      (every state: State { accounts_for(spans, line[machine].stops, state) })
+        and (every span in spans { has_possible_origin(line, machine, span) })
+        and has_the_faults(spans, machine, line[machine].stops)
+    })
+    and (every at in 1..line.size {
+      are_linked(line, at, :starved, traced[at], felt_by(traced[at - 1], :starved))
+    })
+    and every at in 0..line.size - 1 {
+      are_linked(line, at, :blocked, traced[at], felt_by(traced[at + 1], :blocked))
+    }
+}
+
 // Returns the spans of each machine. They aren't in order of time.
 pub fn trace_line(line: [History]) -> List<List<Span>> {
   proved require is_in_order(line)
-  claim result.size == line.size
-  claim every machine, spans in result {
-    every state: State { accounts_for(spans, line[machine].stops, state) }
-  }
-
-  claim every machine, spans in result {
-    every span in spans { has_possible_origin(line, machine, span) }
-  }
-
-  claim every machine, spans in result { has_the_faults(spans, machine, line[machine].stops) }
-
-  claim every at in 1..line.size {
-    are_linked(line, at, :starved, result[at], felt_by(result[at - 1], :starved))
-  }
-
-  claim every at in 0..line.size - 1 {
-    are_linked(line, at, :blocked, result[at], felt_by(result[at + 1], :blocked))
-  }
+  claim is_traced(line, result)
 
   shortages = follow_shortages(line)
   backups = follow_backups(line)
   traced = List.filled_by(line.size, machine => combine(shortages[machine], backups[machine]))
-  prove every machine, spans in traced {
-    (every state: State { accounts_for(spans, line[machine].stops, state) })
-      and has_the_faults(spans, machine, line[machine].stops)
-      and have_same_spans(shortages[machine], felt_by(spans, :starved))
-      and have_same_spans(backups[machine], felt_by(spans, :blocked))
-      and (every span in spans { has_possible_origin(line, machine, span) })
-      and every span in spans {
-        if span.state == :blocked {
-          backups[machine].has(span)
-        } else {
-          shortages[machine].has(span)
-        }
-      }
-  } by {
-    combining_loses_nothing(line, machine, shortages[machine], backups[machine], spans)
-  }
-
-  prove every at in 1..line.size {
-    are_linked(line, at, :starved, shortages[at], felt_by(traced[at - 1], :starved))
-  } by {
-    links_carry_over(
-      line,
-      at,
-      :starved,
-      shortages[at],
-      shortages[at - 1],
-      felt_by(traced[at - 1], :starved),
-    )
-  }
-
-  prove every at in 0..line.size - 1 {
-    are_linked(line, at, :blocked, backups[at], felt_by(traced[at + 1], :blocked))
-  } by {
-    links_carry_over(
-      line,
-      at,
-      :blocked,
-      backups[at],
-      backups[at + 1],
-      felt_by(traced[at + 1], :blocked),
-    )
-  }
-
+  proof both_passes_trace_the_line(line, shortages, backups, traced)
   traced
 }

@@ -79,3 +79,70 @@ proof fn combining_loses_nothing(
   prove accounts_for(both, line[machine].stops, :starved)
   prove accounts_for(both, line[machine].stops, :blocked)
 }
+
+proof fn both_passes_trace_the_line(
+  line: [History],
+  shortages: [List<Span>],
+  backups: [List<Span>],
+  traced: [List<Span>],
+) {
+  require shortages.size == line.size, backups.size == line.size, traced.size == line.size
+  require every machine, spans in traced {
+    is_followed(line, machine, shortages[machine], :starved)
+      and is_followed(line, machine, backups[machine], :blocked)
+      and spans == shortages[machine] + backups[machine].filter(span => span.state == :blocked)
+  }
+
+  require every at in 1..line.size {
+    are_linked(line, at, :starved, shortages[at], shortages[at - 1])
+  }
+
+  require every at in 0..line.size - 1 {
+    are_linked(line, at, :blocked, backups[at], backups[at + 1])
+  }
+
+  claim is_traced(line, traced)
+
+  prove every machine, spans in traced {
+    (every state: State { accounts_for(spans, line[machine].stops, state) })
+      and has_the_faults(spans, machine, line[machine].stops)
+      and have_same_spans(shortages[machine], felt_by(spans, :starved))
+      and have_same_spans(backups[machine], felt_by(spans, :blocked))
+      and (every span in spans { has_possible_origin(line, machine, span) })
+      and every span in spans {
+        if span.state == :blocked {
+          backups[machine].has(span)
+        } else {
+          shortages[machine].has(span)
+        }
+      }
+  } by {
+    combining_loses_nothing(line, machine, shortages[machine], backups[machine], spans)
+  }
+
+  prove every at in 1..line.size {
+    are_linked(line, at, :starved, shortages[at], felt_by(traced[at - 1], :starved))
+  } by {
+    links_carry_over(
+      line,
+      at,
+      :starved,
+      shortages[at],
+      shortages[at - 1],
+      felt_by(traced[at - 1], :starved),
+    )
+  }
+
+  prove every at in 0..line.size - 1 {
+    are_linked(line, at, :blocked, backups[at], felt_by(traced[at + 1], :blocked))
+  } by {
+    links_carry_over(
+      line,
+      at,
+      :blocked,
+      backups[at],
+      backups[at + 1],
+      felt_by(traced[at + 1], :blocked),
+    )
+  }
+}
