@@ -109,97 +109,33 @@ fn effects_in_order(traced: [List<Span>]) -> List<Effect> {
   effects
 }
 
-fn group_by_origin(line: [History], effects: [Effect]) -> List<Episode> {
-  proved require start_in_order(effects)
-  claim every episode in result { episode.effects.size > 0 and start_in_order(episode.effects) }
-  claim every later, episode in result {
-    every earlier in 0..later { result[earlier].start() <= episode.start() }
-  }
-
-  claim every machine: Size, state: State, second: Second {
-    times_blamed(result, machine, state, second) == times_listed(effects, machine, state, second)
-  }
-
-  claim every machine: Size {
-    result.sum(episode => seconds_at(episode.effects, machine)) == seconds_at(effects, machine)
-      and result.sum(episode => seconds_in(episode.effects, machine, :fault))
-        == seconds_in(effects, machine, :fault)
-  }
-
-  claim every episode in result { episode.is_made_from(line, effects) }
-  claim every later, episode in result {
-    every earlier in 0..later { result[earlier].origin != episode.origin }
-  }
-
-  claim every effect in effects {
-    any episode in result { episode.origin == effect.span.origin }
-  }
-
-  groups = effects.group_by(effect => effect.span.origin)
-  entries = groups.entry_list()
-  prove every entry in entries { entry.value.size > 0 and start_in_order(entry.value) }
-  var found = List<Episode>()
-  for at, group in entries {
-    invariant found.size == at
-    invariant every done, episode in found {
-      episode.origin == entries[done].key
-        and episode.effects == entries[done].value
-        and episode.is_made_from(line, effects)
-    }
-
-    invariant every machine: Size {
-      found.sum(episode => seconds_at(episode.effects, machine))
-          == entries[..at].sum(entry => seconds_at(entry.value, machine))
-        and found.sum(episode => seconds_in(episode.effects, machine, :fault))
-          == entries[..at].sum(entry => seconds_in(entry.value, machine, :fault))
-    }
-
-    invariant every machine: Size, state: State, second: Second {
-      times_blamed(found, machine, state, second)
-        == entries[..at].sum(entry => times_listed(entry.value, machine, state, second))
-    }
-
-    found.push(Episode {
-      origin: group.key,
-      cause: line[group.key.machine].stops[group.key.stop],
-      effects: group.value,
+// There's one episode for each origin, with just the effects that have it. So nothing is lost or
+// counted twice.
+spec fn are_grouped(episodes: [Episode], line: [History], effects: [Effect]) -> Bool {
+  (every episode in episodes {
+    episode.effects.size > 0
+      and start_in_order(episode.effects)
+      and episode.is_made_from(line, effects)
+  })
+    and (every later, episode in episodes {
+      every earlier in 0..later { episodes[earlier].origin != episode.origin }
     })
-  }
+    and (every effect in effects {
+      any episode in episodes { episode.origin == effect.span.origin }
+    })
+    and hold_the_same_seconds(episodes, effects)
+}
 
-  prove every machine: Int {
-    entries.sum(entry => seconds_at(entry.value, machine)) == seconds_at(effects, machine)
-      and entries.sum(entry => seconds_in(entry.value, machine, :fault))
+spec fn hold_the_same_seconds(episodes: [Episode], effects: [Effect]) -> Bool {
+  every machine: Size {
+    episodes.sum(episode => seconds_at(episode.effects, machine)) == seconds_at(effects, machine)
+      and episodes.sum(episode => seconds_in(episode.effects, machine, :fault))
         == seconds_in(effects, machine, :fault)
-  } by {
-    sum_by_groups(
-      effects,
-      effect => effect.span.origin,
-      groups,
-      effect => effect.seconds_in(machine, :fault),
-    )
-    sum_by_groups(
-      effects,
-      effect => effect.span.origin,
-      groups,
-      effect => if effect.machine == machine { effect.span.end - effect.span.start } else { 0 },
-    )
+      and every state: State, second: Second {
+        times_blamed(episodes, machine, state, second)
+          == times_listed(effects, machine, state, second)
+      }
   }
-
-  prove every machine: Size, state: State, second: Second {
-    entries.sum(entry => times_listed(entry.value, machine, state, second))
-      == times_listed(effects, machine, state, second)
-  } by {
-    sum_by_groups(
-      effects,
-      effect => effect.span.origin,
-      groups,
-      effect => Int(effect.covers(machine, state, second)),
-    )
-  }
-
-  // The groups come in this order already, but `group_by` doesn't claim that, and `rank` needs it.
-  found.sort_by(episode => episode.effects[0].span.start)
-  found
 }
 
 spec fn Episode.is_made_from(self, line: [History], effects: [Effect]) -> Bool {
@@ -210,6 +146,24 @@ spec fn Episode.is_made_from(self, line: [History], effects: [Effect]) -> Bool {
     and every effect in effects {
       if effect.span.origin == @origin { @effects.has(effect) }
     }
+}
+
+fn group_by_origin(line: [History], effects: [Effect]) -> List<Episode> {
+  proved require start_in_order(effects)
+  claim are_grouped(result, line, effects) and begin_in_order(result)
+
+  groups = effects.group_by(effect => effect.span.origin)
+  var found = groups.entry_list().map(group => Episode {
+    origin: group.key,
+    cause: line[group.key.machine].stops[group.key.stop],
+    effects: group.value,
+  })
+
+  proof grouping_loses_nothing(line, effects, groups, found)
+
+  // The groups come in this order already, but `group_by` doesn't claim that, and `rank` needs it.
+  found.sort_by(episode => episode.effects[0].span.start)
+  found
 }
 
 fn gather(line: [History]) -> List<Episode> {

@@ -184,10 +184,13 @@ pub spec fn are_in_order(episodes: [Episode]) -> Bool {
     episode.effects.size > 0
       and start_in_order(episode.effects)
       and if episode.cause.state == :fault { episode.start() == episode.cause.start }
-  })
-    and every later, episode in episodes {
-      every earlier in 0..later { episodes[earlier].start() <= episode.start() }
-    }
+  }) and begin_in_order(episodes)
+}
+
+spec fn begin_in_order(episodes: [Episode]) -> Bool {
+  every later, episode in episodes {
+    every earlier in 0..later { episodes[earlier].start() <= episode.start() }
+  }
 }
 
 spec fn Episode.start(self) -> Int {

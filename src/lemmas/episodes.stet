@@ -2,6 +2,62 @@
 
 part of episodes
 
+proof fn grouping_loses_nothing(
+  line: [History],
+  effects: [Effect],
+  groups: Map<Origin, List<Effect>>,
+  found: [Episode],
+) {
+  require start_in_order(effects)
+  require every effect in effects { groups.has(effect.span.origin) }
+  require every origin, group in groups {
+    group.size > 0 and identical(group, effects.filter(effect => effect.span.origin == origin))
+  }
+
+  require found.size == groups.size and every at, episode in found {
+    episode.origin == groups.entry_list()[at].key
+      and episode.effects == groups.entry_list()[at].value
+      and episode.origin.machine < line.size
+      and episode.origin.stop < line[episode.origin.machine].stops.size
+      and episode.cause == line[episode.origin.machine].stops[episode.origin.stop]
+  }
+
+  claim are_grouped(found, line, effects)
+
+  entries = groups.entry_list()
+  prove every entry in entries { entry.value.size > 0 and start_in_order(entry.value) }
+  prove every machine: Int {
+    entries.sum(entry => seconds_at(entry.value, machine)) == seconds_at(effects, machine)
+      and entries.sum(entry => seconds_in(entry.value, machine, :fault))
+        == seconds_in(effects, machine, :fault)
+  } by {
+    sum_by_groups(
+      effects,
+      effect => effect.span.origin,
+      groups,
+      effect => effect.seconds_in(machine, :fault),
+    )
+    sum_by_groups(
+      effects,
+      effect => effect.span.origin,
+      groups,
+      effect => if effect.machine == machine { effect.span.end - effect.span.start } else { 0 },
+    )
+  }
+
+  prove every machine: Size, state: State, second: Second {
+    entries.sum(entry => times_listed(entry.value, machine, state, second))
+      == times_listed(effects, machine, state, second)
+  } by {
+    sum_by_groups(
+      effects,
+      effect => effect.span.origin,
+      groups,
+      effect => Int(effect.covers(machine, state, second)),
+    )
+  }
+}
+
 proof fn states_add_up(spans: [Span], stops: [Stop]) {
   require every state: State {
     span_seconds_in(spans, state) == stopped_seconds_in(stops, state)
