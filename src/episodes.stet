@@ -51,28 +51,25 @@ spec fn Effect.seconds_in(self, machine: Int, state: State) -> Int {
   if @machine == machine and @span.state == state { @span.end - @span.start } else { 0 }
 }
 
+// There's one effect for each span of each machine.
+spec fn list_every_span(effects: [Effect], traced: [List<Span>]) -> Bool {
+  (every effect in effects {
+    effect.machine < traced.size and traced[effect.machine].has(effect.span)
+  })
+    and every machine, spans in traced {
+      (every span in spans { effects.has(Effect { machine, span }) })
+        and seconds_at(effects, machine) == span_seconds(spans)
+        and seconds_in(effects, machine, :fault) == span_seconds_in(spans, :fault)
+        and every state: State, second: Second {
+          times_listed(effects, machine, state, second)
+            == spans.count(span => span.covers(state, second))
+        }
+    }
+}
+
 // Lists every span by its start. Among those that start together, causes come before effects.
 fn effects_in_order(traced: [List<Span>]) -> List<Effect> {
-  claim start_in_order(result)
-  claim every effect in result {
-    effect.machine < traced.size and traced[effect.machine].has(effect.span)
-  }
-
-  claim every machine, spans in traced {
-    every span in spans { result.has(Effect { machine, span }) }
-  }
-
-  claim every machine, spans in traced {
-    seconds_at(result, machine) == span_seconds(spans)
-      and seconds_in(result, machine, :fault) == span_seconds_in(spans, :fault)
-  }
-
-  claim every machine, spans in traced {
-    every state: State, second: Second {
-      times_listed(result, machine, state, second)
-        == spans.count(span => span.covers(state, second))
-    }
-  }
+  claim list_every_span(result, traced) and start_in_order(result)
 
   var effects = List<Effect>()
   for machine, spans in traced {
@@ -172,46 +169,8 @@ fn gather(line: [History]) -> List<Episode> {
 
   traced = tracing.trace_line(line)
   effects = effects_in_order(traced)
-
   found = group_by_origin(line, effects)
-  prove every effect in effects { effect.is_linked(effects, line) } by {
-    effect_is_linked(line, traced, effects, effect)
-  }
-
-  proof links_stay_in_episodes(line, effects, found)
-  proof episodes_are_over_in_time(line, found)
-  proof late_faults_are_spared(line, found)
-  prove every machine, history in line {
-    every index, stop in history.stops {
-      if stop.state == :fault {
-        any effect in effects {
-          effect.span.origin == Origin { machine, stop: index, is_fault: true }
-            and effect.span.start == stop.start
-        }
-      }
-    }
-  } by {
-    prove traced[machine].has(Span {
-      state: :fault,
-      start: stop.start,
-      end: stop.end,
-      origin: Origin { machine, stop: index, is_fault: true },
-      stop_start: stop.start,
-    })
-  }
-
-  prove every episode in found {
-    if episode.cause.state == :fault { episode.start() == episode.cause.start }
-  } by {
-    episode_begins_with_its_fault(line, effects, episode)
-  }
-
-  prove every machine, spans in traced {
-    span_seconds(spans) == stopped_seconds(line[machine].stops)
-  } by {
-    states_add_up(spans, line[machine].stops)
-  }
-
+  proof episodes_follow_the_rules(line, traced, effects, found)
   found
 }
 

@@ -300,6 +300,55 @@ proof fn episode_begins_with_its_fault(line: [History], effects: [Effect], episo
   claim episode.start() == episode.cause.start
 }
 
+proof fn episodes_follow_the_rules(
+  line: [History],
+  traced: [List<Span>],
+  effects: [Effect],
+  found: [Episode],
+) {
+  require is_in_order(line), tracing.is_traced(line, traced), list_every_span(effects, traced)
+  require are_grouped(found, line, effects), begin_in_order(found)
+  claim follow_the_rules(found, line)
+
+  prove every effect in effects { effect.is_linked(effects, line) } by {
+    effect_is_linked(line, traced, effects, effect)
+  }
+
+  links_stay_in_episodes(line, effects, found)
+  episodes_are_over_in_time(line, found)
+  late_faults_are_spared(line, found)
+  prove every machine, history in line {
+    every index, stop in history.stops {
+      if stop.state == :fault {
+        any effect in effects {
+          effect.span.origin == Origin { machine, stop: index, is_fault: true }
+            and effect.span.start == stop.start
+        }
+      }
+    }
+  } by {
+    prove traced[machine].has(Span {
+      state: :fault,
+      start: stop.start,
+      end: stop.end,
+      origin: Origin { machine, stop: index, is_fault: true },
+      stop_start: stop.start,
+    })
+  }
+
+  prove every episode in found {
+    if episode.cause.state == :fault { episode.start() == episode.cause.start }
+  } by {
+    episode_begins_with_its_fault(line, effects, episode)
+  }
+
+  prove every machine, spans in traced {
+    span_seconds(spans) == stopped_seconds(line[machine].stops)
+  } by {
+    states_add_up(spans, line[machine].stops)
+  }
+}
+
 // Rule 1's sum, of one machine as the log has it.
 pub proof fn hold_the_logged_time(
   episodes: [Episode],
