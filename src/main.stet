@@ -6,23 +6,24 @@ import system
 import ./changes
 import ./clock { Time }
 import ./layout { Layout }
+import ./options { Options }
 import ./report
 import ./sheet { Mistake }
 
 // Traces stoppages along a production line to the machine that started them.
-data Options {
+data CommandLine {
   line: cli.File,           // CSV of machine,rate,capacity, from the first machine to the last
   changes: cli.FileOrDash,  // CSV of time,machine,state,reason, or - for standard input
   end: Text?,               // when the log ends, if that's after its last change
-  at: Text?,                // count losses at this machine, and set routine waits aside
+  count_at: Text?,          // count losses at this machine, and set routine waits aside
   flicker: Text?,           // set aside unexplained waits up to this long, if they lost no output
 }
 
-Options is cli.Cli {
+CommandLine is cli.Cli {
   line as "LINE",
   changes as "CHANGES",
   end as "--end TIME",
-  at as "--at MACHINE",
+  count_at as "--at MACHINE",
   flicker as "--flicker SECONDS"
 }
 
@@ -60,10 +61,10 @@ fn read_flicker(option: Text?) -> Size? {
 }
 
 // Returns the position of the machine that --at names.
-fn read_at(option: Text?, line: Layout) -> Size? {
+fn read_count_at(option: Text?, line: Layout) -> Size? {
   claim if succeeds {
-    if result is some(at) {
-      at < line.machines.size and option == line.machines[at].name
+    if result is some(position) {
+      position < line.machines.size and option == line.machines[position].name
     } else {
       option is none
     }
@@ -76,20 +77,20 @@ fn read_at(option: Text?, line: Layout) -> Size? {
   }
 }
 
-fn run(options: Options) {
-  end = read_end(options.end)
-  flicker = read_flicker(options.flicker)
-  line = read_input(options.line.path(), text => layout.parse(text))
-  at = read_at(options.at, line)
-  log = read_input(options.changes.path(), text => changes.parse(text, line, end))
-  io.with_stdout(add => add(report.write(line, log, at, flicker))) catch e {
+fn run(command: CommandLine) {
+  end = read_end(command.end)
+  flicker = read_flicker(command.flicker)
+  line = read_input(command.line.path(), text => layout.parse(text))
+  options = Options { count_at: read_count_at(command.count_at, line), flicker }
+  log = read_input(command.changes.path(), text => changes.parse(text, line, end))
+  io.with_stdout(add => add(report.write(line, log, options))) catch e {
     fail Failure { exit_code: 3, message: "the report is incomplete: {e}" }
   }
 }
 
 fn main() -> u8 {
-  options = cli.read<Options>("firststop") catch e { return cli.report(e) }
-  run(options) catch failure {
+  command = cli.read<CommandLine>("firststop") catch e { return cli.report(e) }
+  run(command) catch failure {
     return io.report(failure.exit_code, "firststop: {failure.message}")
   }
 

@@ -5,6 +5,7 @@ import random
 import ./changes
 import ./episodes { Episode, find }
 import ./layout
+import ./options { Options }
 import ./report
 
 const shift_seconds = 1200
@@ -206,9 +207,9 @@ test "a jam isn't charged for an unlogged stop that comes just after it" (seed: 
   ])
 }
 
-fn printed_total(belts: [Belt], shift: Shift, chosen: Size?) -> F64 {
+fn printed_total(belts: [Belt], shift: Shift, options: Options) -> F64 {
   line = line_of(belts)
-  text = report.write(line, changes.parse(shift.log, line), chosen)
+  text = report.write(line, changes.parse(shift.log, line), options)
   rows = text.lines().map(row => row.words().list())
   total = rows.first_where(words => words.first() == "total") else panic("there's a total")
   total[1].to_float() else panic("it's a number")
@@ -218,7 +219,7 @@ test "the report's total is within an item of the output that's missing" (seed: 
   var rng = random.new(seed)
   belts = slowing_belts(edit rng)
   shift = run_shift(belts, separate_jams(belts, edit rng))
-  printed = printed_total(belts, shift, none)
+  printed = printed_total(belts, shift, Options {})
   missing = run_shift(belts, []).output - shift.output
   expect F64(missing) <= printed < F64(missing + 1)
 }
@@ -233,5 +234,6 @@ test "the total at a slow machine between faster ones is within an item of what'
 
   shift = run_shift(belts, separate_jams(belts, edit rng))
   missing = run_shift(belts, []).output - shift.output
-  expect F64(missing - 1) < printed_total(belts, shift, 1) < F64(missing + 1)
+  printed = printed_total(belts, shift, Options { count_at: 1 })
+  expect F64(missing - 1) < printed < F64(missing + 1)
 }

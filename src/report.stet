@@ -8,7 +8,8 @@ import ./changes { ChangeLog }
 import ./clock { Style, duration, shows_duration }
 import ./episodes { Effect, Episode, follow_the_rules, line_as_given, seconds_at }
 import ./layout { Layout, Machine, Rate }
-import ./routine { Grounds }
+import ./options { Options }
+import ./routine
 import ./stops { stopped_seconds, stopped_seconds_in }
 import ./totals { routine_seconds, unexplained_at }
 
@@ -26,21 +27,17 @@ type Report {
     if @is_routine[at] { routine.is_harmless(episode, @counted) }
   }
 
-// Losses are counted at the chosen machine, or else at the last. Waits that keep pace are only set
-// aside if one was chosen.
-fn Report.new(layout: Layout, log: ChangeLog, chosen: Size?, flicker: Size?) -> Report {
-  proved require log.is_of(layout), (chosen else 0) < layout.machines.size
-  spec asked = Grounds { pace: chosen is not none, flicker }
-  claim result.counted == (chosen else (layout.machines.size - 1))
+fn Report.new(layout: Layout, log: ChangeLog, options: Options) -> Report {
+  proved require log.is_of(layout), options.fit(layout)
+  claim result.counted == (options.count_at else (layout.machines.size - 1))
   claim every at, episode in result.episodes {
-    result.is_routine[at] == routine.is_routine(episode, layout.machines, result.counted, asked)
+    result.is_routine[at] == routine.is_routine(episode, layout.machines, options)
   }
 
   found = episodes.find(layout, log)
-  counted = chosen else (layout.machines.size - 1)
-  is_routine = routine.mark(found, layout, counted, Grounds { pace: chosen is not none, flicker })
+  is_routine = routine.mark(found, layout, options)
   style = Style.new(log.start.second(), log.end.second(), log.start.offset)
-  Report { layout, log, episodes: found, is_routine, counted, style }
+  Report { layout, log, episodes: found, is_routine, counted: options.counted(layout), style }
 }
 
 // A name from a file can't be allowed to break a line or control the terminal.
@@ -255,26 +252,12 @@ fn Report.downtime_rows(self) -> List<List<Text>> {
   rows
 }
 
-// Rule 11, for --at.
-pub proof fn at_changes_no_blame(layout: Layout, log: ChangeLog, chosen: Size, flicker: Size?) {
-  require log.is_of(layout), chosen < layout.machines.size
-  claim if Report.new(layout, log, chosen, flicker) returns with_at
-      and Report.new(layout, log, none, flicker) returns without {
-    with_at.downtime_rows() == without.downtime_rows()
-  }
-}
-
-// Rule 11, for --flicker.
-pub proof fn flicker_changes_no_blame(
-  layout: Layout,
-  log: ChangeLog,
-  chosen: Size?,
-  flicker: Size,
-) {
-  require log.is_of(layout), (chosen else 0) < layout.machines.size
-  claim if Report.new(layout, log, chosen, flicker) returns with_flicker
-      and Report.new(layout, log, chosen, none) returns without {
-    with_flicker.downtime_rows() == without.downtime_rows()
+// Rule 11.
+pub proof fn options_change_no_blame(layout: Layout, log: ChangeLog, one: Options, other: Options) {
+  require log.is_of(layout), one.fit(layout), other.fit(layout)
+  claim if Report.new(layout, log, one) returns with_one
+      and Report.new(layout, log, other) returns with_other {
+    with_one.downtime_rows() == with_other.downtime_rows()
   }
 }
 
@@ -325,11 +308,10 @@ fn Report.add_tables(self, edit out: Text) {
   }
 }
 
-// `chosen` is the position of the machine that --at names, and `flicker` is --flicker's seconds.
-pub fn write(layout: Layout, log: ChangeLog, chosen: Size? = none, flicker: Size? = none) -> Text {
-  proved require log.is_of(layout), (chosen else 0) < layout.machines.size
+pub fn write(layout: Layout, log: ChangeLog, options: Options = Options {}) -> Text {
+  proved require log.is_of(layout), options.fit(layout)
 
-  report = Report.new(layout, log, chosen, flicker)
+  report = Report.new(layout, log, options)
   var out = ""
   report.add_heading(edit out)
   if report.episodes.is_empty() { return "{out}\nThe log has no stopped seconds to trace.\n" }

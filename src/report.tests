@@ -152,8 +152,9 @@ fn model_routine_table(line: [Station], routine: [Stretch]) -> List<Text> {
 }
 
 // The report's lines, without the blank ones or the spaces that line up the columns.
-fn model_report(line: [Station], chosen: Size?, flicker: Size?) -> List<Text> {
-  counted = chosen else (line.size - 1)
+fn model_report(line: [Station], options: Options) -> List<Text> {
+  Options { count_at, flicker } = options
+  counted = count_at else (line.size - 1)
   stretches = model_stretches(line)
   var lines: List<Text> = [
     "Line: {List.filled_by(line.size, at => "m{at}").join(" > ")}",
@@ -172,7 +173,7 @@ fn model_report(line: [Station], chosen: Size?, flicker: Size?) -> List<Text> {
   var firsts = List<(Stretch, Int)>(), routine = List<Stretch>()
   for at, first in stretches {
     if stretches[..at].any(earlier => earlier.origin == first.origin) { continue }
-    if (chosen is not none and model_is_routine(line, stretches, first, counted))
+    if (count_at is not none and model_is_routine(line, stretches, first, counted))
         or (flicker is some(limit) and model_is_flicker(stretches, first, counted, limit)) {
       routine.append(stretches.filter(it => it.origin == first.origin))
       continue
@@ -221,32 +222,34 @@ fn model_report(line: [Station], chosen: Size?, flicker: Size?) -> List<Text> {
   lines + model_routine_table(line, routine)
 }
 
-// A line that was drawn, what the program read from its two files, and the machine for any --at.
-data Shift { line: List<Station>, layout: Layout, log: ChangeLog, chosen: Size? }
+// A line that was drawn, what the program read from its two files, and the options to try.
+data Shift { line: List<Station>, layout: Layout, log: ChangeLog, options: Options }
 
-fn random_shift(edit rng: random.Rng, has_at: Bool) -> Shift {
+fn random_shift(edit rng: random.Rng, has_at: Bool, has_flicker: Bool) -> Shift {
   line = random_line(edit rng)
   parsed = layout.parse(line_file(line))
   log = changes.parse(changes_file(line, edit rng), parsed)
-  Shift { line, layout: parsed, log, chosen: if has_at { rng.below(line.size) } else { none } }
-}
+  options = Options {
+    count_at: if has_at { rng.below(line.size) } else { none },
+    flicker: if has_flicker { rng.below(12) } else { none },
+  }
 
-fn Shift.report(self, flicker: Size?) -> Text { write(@layout, @log, @chosen, flicker) }
+  Shift { line, layout: parsed, log, options }
+}
 
 test "the report on two files is the model's, whatever the rates and conveyors" (seed: u64) {
   var rng = random.new(seed)
-  shift = random_shift(edit rng, has_at: each(false, true))
-  has_flicker = each(false, true)
-  flicker: Size? = if has_flicker { rng.below(12) } else { none }
-  rows = shift.report(flicker).lines().filter(row => not row.is_blank())
-  expect rows.map(row => row.words().list().join(" "))
-    == model_report(shift.line, shift.chosen, flicker)
+  shift = random_shift(edit rng, has_at: each(false, true), has_flicker: each(false, true))
+  text = write(shift.layout, shift.log, shift.options)
+  printed = text.lines().filter(row => not row.is_blank()).map(row => row.words().list().join(" "))
+  expect printed == model_report(shift.line, shift.options)
 }
 
 test "a limit of 0 for flickers changes nothing in the report" (seed: u64) {
   var rng = random.new(seed)
-  shift = random_shift(edit rng, has_at: each(false, true))
-  expect shift.report(flicker: 0) == shift.report(flicker: none)
+  shift = random_shift(edit rng, has_at: each(false, true), has_flicker: false)
+  expect write(shift.layout, shift.log, Options { ..shift.options, flicker: 0 })
+    == write(shift.layout, shift.log, shift.options)
 }
 
 // `time` is in halves of a second, and `hours_ahead` is the offset that it's written with.

@@ -3,12 +3,7 @@
 
 import ./episodes { Episode, seconds_at }
 import ./layout { Layout, Machine, Rate }
-
-// The grounds on which an episode can be routine.
-pub data Grounds {
-  pace: Bool = false,     // whether keeping pace is one
-  flicker: Size? = none,  // the most seconds that pass as a flicker
-}
+import ./options { Options }
 
 // Rule 10, whatever the grounds. It isn't a fault, and the machine where losses are counted didn't
 // stop.
@@ -36,14 +31,11 @@ spec fn is_flicker(episode: Episode, flicker: Size?) -> Bool {
   flicker is some(longest) and seconds_at(episode.effects, episode.origin.machine) <= longest
 }
 
-pub spec fn is_routine(
-  episode: Episode,
-  machines: [Machine],
-  counted: Int,
-  grounds: Grounds,
-) -> Bool {
-  is_harmless(episode, counted)
-    and ((grounds.pace and keeps_pace(episode, machines)) or is_flicker(episode, grounds.flicker))
+// Keeping pace is only a ground with --at.
+pub spec fn is_routine(episode: Episode, machines: [Machine], options: Options) -> Bool {
+  is_harmless(episode, options.count_at else (machines.size - 1))
+    and ((options.count_at is not none and keeps_pace(episode, machines))
+      or is_flicker(episode, options.flicker))
 }
 
 // Returns whether each rate comes after a lower one.
@@ -63,12 +55,13 @@ fn follow_lower(rates: [Rate]) -> List<Bool> {
 }
 
 // Returns whether each episode is routine.
-pub fn mark(episodes: [Episode], layout: Layout, counted: Size, grounds: Grounds) -> List<Bool> {
+pub fn mark(episodes: [Episode], layout: Layout, options: Options) -> List<Bool> {
   claim result.size == episodes.size
   claim every at, episode in episodes {
-    result[at] == is_routine(episode, layout.machines, counted, grounds)
+    result[at] == is_routine(episode, layout.machines, options)
   }
 
+  counted = options.counted(layout)
   rates = layout.machines.map(machine => machine.rate)
   has_slower_upstream = follow_lower(rates)
   has_slower_downstream = follow_lower(rates.reversed()).reversed()
@@ -76,8 +69,8 @@ pub fn mark(episodes: [Episode], layout: Layout, counted: Size, grounds: Grounds
     if episode.is_fault() or episode.seconds_at(counted) != 0 { return false }
     first = episode.origin.machine
     waited = episode.seconds_at(first)
-    if grounds.flicker is some(longest) and waited <= longest { return true }
-    grounds.pace and match episode.cause.state {
+    if options.flicker is some(longest) and waited <= longest { return true }
+    options.count_at is not none and match episode.cause.state {
       :fault => false
       :starved => has_slower_upstream[first] and waited <= layout.machines[first].upstream_delay
       :blocked => has_slower_downstream[first] and waited <= layout.machines[first].downstream_delay
