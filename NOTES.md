@@ -33,7 +33,7 @@ These are the ones that neither SPEC.md nor README.md gives.
 ### Blame
 - If the waiting machine runs and then waits again, the neighbor's next stop is blamed first, if it has begun. The stop whose turn was interrupted then gets the rest of its length, while it can still be felt. A turn simply goes on after the waiting machine's own fault, or its wait of the other kind.
 - Once a wait has had a second with no cause, each linked second of it goes to the stop that the neighbor is in, and counts toward that stop's turn. A change of state that's undone within the same second doesn't begin a new wait.
-- A part that lost its turn never gets it back, but still counts in its stop. A wait begins with the first part that keeps its turn. A turn that has begun is never lost.
+- A span that lost its turn never gets it back, but still counts in its stop. A wait begins with the first span that keeps its turn. A turn that has begun is never lost.
 - For what's left of a wait, a stop and a cause's seconds in it are counted in full, even those that can no longer be felt. Of two causes that tie, the latest is the one with the later last second in that stop.
 - A machine's first wait of a kind shuts no earlier stop out of what's left. A later wait only does so if every turn that had begun is over.
 
@@ -41,7 +41,7 @@ These are the ones that neither SPEC.md nor README.md gives.
 - The heading notes each machine that has no rows, or is still stopped at the end.
 - The note about a slower machine is the heading's last, and is there even if nothing stopped or the slower machine isn't in the log. It names the slowest machine, the last of them in a tie.
 - Times are printed with the offset of the earliest change, and with dates only if the log crosses midnight. One that this offset takes past the year 9999 is printed as that year's last second.
-- The unexplained parts of one wait are one episode, which begins at the first of them. The episodes that are printed are numbered from 1 without gaps.
+- The unexplained spans of one wait are one episode, which begins at the first of them. The episodes that are printed are numbered from 1 without gaps.
 - Each figure for items is rounded to a tenth by itself, so a column's total can differ slightly from the sum of its rows.
 - A wait that's cut off by the log's end is routine or not by the seconds that it has. Seconds of the same wait that went to another episode don't count.
 - The routine table is left out if no episode is routine. If every episode is, the tables follow the heading.

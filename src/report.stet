@@ -17,27 +17,27 @@ type Report {
   layout: read Layout,
   log: read ChangeLog,
   episodes: List<Episode>,
-  is_routine: List<Bool>,  // for each episode
-  counted: Size,           // the position of the machine where losses are counted
+  is_set_aside: List<Bool>,  // for each episode, whether it's routine
+  counted: Size,             // the position of the machine where losses are counted
   style: Style,
 }
   claim @counted < @layout.machines.size
   claim @log.is_of(@layout) and follow_the_rules(@episodes, line_as_given(@layout, @log))
-  claim @is_routine.size == @episodes.size and every at, episode in @episodes {
-    if @is_routine[at] { routine.is_harmless(episode, @counted) }
+  claim @is_set_aside.size == @episodes.size and every at, episode in @episodes {
+    if @is_set_aside[at] { routine.is_harmless(episode, @counted) }
   }
 
 fn Report.new(layout: Layout, log: ChangeLog, options: Options) -> Report {
   proved require log.is_of(layout), options.fit(layout)
   claim result.counted == (options.count_at else (layout.machines.size - 1))
   claim every at, episode in result.episodes {
-    result.is_routine[at] == routine.is_routine(episode, layout.machines, options)
+    result.is_set_aside[at] == routine.is_routine(episode, layout.machines, options)
   }
 
   found = episodes.find(layout, log)
-  is_routine = routine.mark(found, layout, options)
+  is_set_aside = routine.mark(found, layout, options)
   style = Style.new(log.start.second(), log.end.second(), log.start.offset)
-  Report { layout, log, episodes: found, is_routine, counted: options.counted(layout), style }
+  Report { layout, log, episodes: found, is_set_aside, counted: options.counted(layout), style }
 }
 
 // A name from a file can't be allowed to break a line or control the terminal.
@@ -98,8 +98,8 @@ fn Report.title(self, episode: Episode) -> Text {
   }
 }
 
-// Names the neighbor that's responsible for a wait.
-fn Report.link(self, effect: Effect) -> Text {
+// An episode's last column. For a wait, it names the neighbor that's responsible.
+fn Report.describe_state(self, effect: Effect) -> Text {
   is_origin = effect.machine == effect.span.origin.machine
   match effect.span.state {
     :fault => "fault"
@@ -113,7 +113,7 @@ fn Report.link(self, effect: Effect) -> Text {
 // Returns the positions of the episodes that are printed. They're numbered from 1 in this order.
 fn Report.printed(self) -> List<Int> {
   claim every at in result { 0 <= at < @episodes.size }
-  claim every at, is_routine in @is_routine { result.has(at) == not is_routine }
+  claim every at, is_set_aside in @is_set_aside { result.has(at) == not is_set_aside }
   claim every place, later in result {
     every earlier in result[..place] { earlier < later }
   }
@@ -129,23 +129,23 @@ fn Report.printed(self) -> List<Int> {
   // Rule 1. Whatever else isn't printed is in the routine table.
   claim every machine, history in @log.machines {
     result.sum(at => seconds_at(@episodes[at].effects, machine))
-        + routine_seconds(@episodes, @is_routine, machine, :starved)
-        + routine_seconds(@episodes, @is_routine, machine, :blocked)
+        + routine_seconds(@episodes, @is_set_aside, machine, :starved)
+        + routine_seconds(@episodes, @is_set_aside, machine, :blocked)
       == stopped_seconds(history.stops)
   }
 
-  printed = List.filled_by(@episodes.size, at => at).filter(at => not @is_routine[at])
+  printed = List.filled_by(@episodes.size, at => at).filter(at => not @is_set_aside[at])
   prove every machine, history in @log.machines {
     printed.sum(at => seconds_at(@episodes[at].effects, machine))
-        + routine_seconds(@episodes, @is_routine, machine, :starved)
-        + routine_seconds(@episodes, @is_routine, machine, :blocked)
+        + routine_seconds(@episodes, @is_set_aside, machine, :starved)
+        + routine_seconds(@episodes, @is_set_aside, machine, :blocked)
       == stopped_seconds(history.stops)
   } by {
-    nothing_is_left_out(@episodes, @is_routine, machine)
+    nothing_is_left_out(@episodes, @is_set_aside, machine)
   }
 
   proof episodes.hold_the_logged_time(@episodes, @layout, @log, @counted)
-  proof no_loss_is_left_out(@episodes, @is_routine, @counted)
+  proof no_loss_is_left_out(@episodes, @is_set_aside, @counted)
   printed
 }
 
@@ -159,7 +159,7 @@ fn Report.add_episodes(self, edit out: Text) {
       "{@style.show(effect.span.start)} to {@style.show(effect.span.end)}",
       duration(effect.span.seconds()).pad_start(8),
       @layout.machines[effect.machine].name,
-      @link(effect),
+      @describe_state(effect),
     ])
 
     add_table(edit out, rows, [:left, :right])
@@ -264,8 +264,8 @@ pub proof fn options_change_no_blame(layout: Layout, log: ChangeLog, one: Option
 // The machines before `end` that have a second in a routine episode, in line order.
 spec fn Report.routine_machines(self, end: Int) -> [Int] {
   range_list(0, end).filter(
-    machine => routine_seconds(@episodes, @is_routine, machine, :starved)
-        + routine_seconds(@episodes, @is_routine, machine, :blocked)
+    machine => routine_seconds(@episodes, @is_set_aside, machine, :starved)
+        + routine_seconds(@episodes, @is_set_aside, machine, :blocked)
       > 0
   )
 }
@@ -274,8 +274,8 @@ spec fn Report.shows_routine_waits(self, row: [Text], machine: Int) -> Bool {
   0 <= machine < @layout.machines.size
     and row.size == 3
     and row[0] == @layout.machines[machine].name
-    and shows_duration(row[1], routine_seconds(@episodes, @is_routine, machine, :starved))
-    and shows_duration(row[2], routine_seconds(@episodes, @is_routine, machine, :blocked))
+    and shows_duration(row[1], routine_seconds(@episodes, @is_set_aside, machine, :starved))
+    and shows_duration(row[2], routine_seconds(@episodes, @is_set_aside, machine, :blocked))
 }
 
 // Returns a header, and a row for each machine with a second in a routine episode.
@@ -285,7 +285,7 @@ fn Report.routine_rows(self) -> List<List<Text>> {
   claim every place, machine in waiting { @shows_routine_waits(result[place + 1], machine) }
 
   var rows: List<List<Text>> = [["machine", "starved", "blocked"]]
-  for at, waits in totals.routine_waits(@episodes, @is_routine, @layout.machines.size) {
+  for at, waits in totals.routine_waits(@episodes, @is_set_aside, @layout.machines.size) {
     invariant rows.size == @routine_machines(at).size + 1
 
     if waits.starved + waits.blocked > 0 {
@@ -302,7 +302,7 @@ fn Report.add_tables(self, edit out: Text) {
   add_table(edit out, @ranking_rows(), [:left, :right, :right, :right, :right])
   out.add("\nStopped time, by machine\n")
   add_table(edit out, @downtime_rows(), [:left, :right, :right, :right, :right])
-  if @is_routine.has(true) {
+  if @is_set_aside.has(true) {
     out.add("\nRoutine waits, which are part of the unexplained time\n")
     add_table(edit out, @routine_rows(), [:left, :right, :right])
   }

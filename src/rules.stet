@@ -63,7 +63,7 @@ spec fn are_linked_through_neighbors(episodes: [Episode], line: [History]) -> Bo
   }
 }
 
-// An effect on the origin's own machine is a part of the stop that's its origin.
+// An effect on the origin's own machine is a span of the stop that's its origin.
 spec fn Effect.is_linked(self, others: [Effect], line: [History]) -> Bool {
   if @machine >= line.size { return false }
   if @machine == @span.origin.machine {

@@ -120,30 +120,30 @@ pub data Waits { starved: Size = 0, blocked: Size = 0 }
 // The seconds that a machine spent in this state in the routine episodes.
 pub spec fn routine_seconds(
   episodes: [Episode],
-  is_routine: [Bool],
+  is_set_aside: [Bool],
   machine: Int,
   state: State,
 ) -> Int {
-  range_list(0, min(episodes.size, is_routine.size))
-    .sum(at => if is_routine[at] { seconds_in(episodes[at].effects, machine, state) } else { 0 })
+  range_list(0, min(episodes.size, is_set_aside.size))
+    .sum(at => if is_set_aside[at] { seconds_in(episodes[at].effects, machine, state) } else { 0 })
 }
 
-pub fn routine_waits(episodes: [Episode], is_routine: [Bool], machines: Size) -> List<Waits> {
-  proved require is_routine.size == episodes.size
+pub fn routine_waits(episodes: [Episode], is_set_aside: [Bool], machines: Size) -> List<Waits> {
+  proved require is_set_aside.size == episodes.size
   claim result.size == machines
   claim every machine, waits in result {
-    waits.starved == routine_seconds(episodes, is_routine, machine, :starved)
-      and waits.blocked == routine_seconds(episodes, is_routine, machine, :blocked)
+    waits.starved == routine_seconds(episodes, is_set_aside, machine, :starved)
+      and waits.blocked == routine_seconds(episodes, is_set_aside, machine, :blocked)
   }
 
   var by_machine = List.filled(machines, Waits {})
   for at, episode in episodes {
     invariant every machine, waits in by_machine {
-      waits.starved == routine_seconds(episodes[..at], is_routine, machine, :starved)
-        and waits.blocked == routine_seconds(episodes[..at], is_routine, machine, :blocked)
+      waits.starved == routine_seconds(episodes[..at], is_set_aside, machine, :starved)
+        and waits.blocked == routine_seconds(episodes[..at], is_set_aside, machine, :blocked)
     }
 
-    if is_routine[at] { add_waits(edit by_machine, episode.effects) }
+    if is_set_aside[at] { add_waits(edit by_machine, episode.effects) }
   }
 
   by_machine

@@ -105,7 +105,7 @@ test "a wait that's linked to a neighbor's unexplained wait keeps the delay" {
   expect_blame(3, [("s.f......", "?.0......"), ("sssssssss", "??0000???")])
 }
 
-test "what's left goes to the cause with the most seconds in the stop, in all its parts" {
+test "what's left goes to the cause with the most seconds in the stop, in all its spans" {
   expect_blame(20, [
     ("ffff.......", "0000......."),
     ("ssfffss....", "0011100...."),
@@ -139,7 +139,7 @@ test "a stop is measured whole, but only a cause that can still be felt gets wha
   ])
 }
 
-test "a stop isn't new if an earlier part of it began during the last wait" {
+test "a stop isn't new if an earlier span of it began during the last wait" {
   expect_blame(20, [
     ("......f.f.........", "......0.0........."),
     ("fffff.sss.........", "11111.000........."),
@@ -147,7 +147,7 @@ test "a stop isn't new if an earlier part of it began during the last wait" {
   ])
 }
 
-test "a flicker loses its turn to a longer part of a wait that leads back to a fault" {
+test "a flicker loses its turn to a longer span of a wait that leads back to a fault" {
   expect_blame(9, [
     ("...fff....", "...000...."),
     ("ss.sss....", "??.000...."),
@@ -155,7 +155,7 @@ test "a flicker loses its turn to a longer part of a wait that leads back to a f
   ])
 }
 
-test "a flicker keeps its turn if it outlasted the wait's start, or no longer fault has begun" {
+test "a flicker keeps its turn if it wasn't over, or a longer fault hasn't begun yet" {
   expect_blame(9, [("ss.fff..", "??.000.."), (".sssssss", ".??00000")])
   expect_blame(9, [("ss.fff..", "??.000.."), ("..ssssss", "..??0000")])
   expect_blame(9, [("ss.ff...", "??.00..."), ("...sssss", "...??000")])
@@ -170,7 +170,7 @@ test "a turn that has begun isn't lost" {
   expect_blame(9, [("ss.fff..", "??.000.."), (".s..ssss", ".?..000?")])
 }
 
-test "a stop whose parts lost their turns can still get what's left, unless it's shut out" {
+test "a stop whose spans lost their turns can still get what's left, unless it's shut out" {
   first: (Str, Str) = ("....ss........", "....??........")
   second: (Str, Str) = ("..ssss.fff....", "..????.111....")
   expect_blame(12, [first, second, ("........ssssss", "........111???")])
@@ -208,8 +208,8 @@ test "tracing agrees with the model when brief stops lead to long waits, in eith
   expect_as_modeled(rows.reversed().map(row => row.replace("s", "b")), delays)
 }
 
-// An unexplained part that's over when the wait begins may lose its turn. So either the wait begins
-// at once, or every part leads back to a fault.
+// An unexplained span that's over when the wait begins may lose its turn. So either the wait begins
+// at once, or every span leads back to a fault.
 test "what stopped the first machine never changes the cost of the second's faults" (seed: u64) {
   (causes, wait_start) = each((".fs", 0), (".f", 60))
   var rng = random.new(seed)

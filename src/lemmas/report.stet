@@ -2,9 +2,9 @@
 
 part of report
 
-spec fn printed_seconds(episodes: [Episode], is_routine: [Bool], machine: Int) -> Int {
-  range_list(0, min(episodes.size, is_routine.size))
-    .filter(at => not is_routine[at])
+spec fn printed_seconds(episodes: [Episode], is_set_aside: [Bool], machine: Int) -> Int {
+  range_list(0, min(episodes.size, is_set_aside.size))
+    .filter(at => not is_set_aside[at])
     .sum(at => seconds_at(episodes[at].effects, machine))
 }
 
@@ -16,21 +16,21 @@ proof fn waits_add_up(effects: [Effect], machine: Int) {
 }
 
 // The routine table has no column for faults, and needs none.
-proof fn nothing_is_left_out(found: [Episode], is_routine: [Bool], machine: Int) {
-  require is_routine.size == found.size
+proof fn nothing_is_left_out(found: [Episode], is_set_aside: [Bool], machine: Int) {
+  require is_set_aside.size == found.size
   require every at, episode in found {
-    if is_routine[at] {
+    if is_set_aside[at] {
       every effect in episode.effects { effect.span.state != :fault }
     }
   }
 
-  claim printed_seconds(found, is_routine, machine)
-      + routine_seconds(found, is_routine, machine, :starved)
-      + routine_seconds(found, is_routine, machine, :blocked)
+  claim printed_seconds(found, is_set_aside, machine)
+      + routine_seconds(found, is_set_aside, machine, :starved)
+      + routine_seconds(found, is_set_aside, machine, :blocked)
     == found.sum(episode => seconds_at(episode.effects, machine))
 
   prove every at, episode in found {
-    if is_routine[at] {
+    if is_set_aside[at] {
       seconds_at(episode.effects, machine)
         == episodes.seconds_in(episode.effects, machine, :starved)
           + episodes.seconds_in(episode.effects, machine, :blocked)
@@ -40,12 +40,12 @@ proof fn nothing_is_left_out(found: [Episode], is_routine: [Bool], machine: Int)
   }
 }
 
-proof fn no_loss_is_left_out(found: [Episode], is_routine: [Bool], counted: Int) {
-  require is_routine.size == found.size
+proof fn no_loss_is_left_out(found: [Episode], is_set_aside: [Bool], counted: Int) {
+  require is_set_aside.size == found.size
   require every at, episode in found {
-    if is_routine[at] { seconds_at(episode.effects, counted) == 0 }
+    if is_set_aside[at] { seconds_at(episode.effects, counted) == 0 }
   }
 
-  claim printed_seconds(found, is_routine, counted)
+  claim printed_seconds(found, is_set_aside, counted)
     == found.sum(episode => seconds_at(episode.effects, counted))
 }
