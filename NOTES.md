@@ -20,7 +20,7 @@ Comments in the code cite these by number. README.md explains the words that the
 These are the ones that neither SPEC.md nor README.md gives.
 
 ### Reading the files and the options
-- Column names and states may be in any case, but machine names have to match exactly. Cells are trimmed, and other columns and blank rows are ignored. A column that's used can't be there twice. Files are UTF-8, separated by commas, semicolons, tabs or bars.
+- Column names and states may be in any case, but machine names have to match exactly. Cells are trimmed, and blank rows are ignored. A column that's used can't be there twice. Files are UTF-8, separated by commas, semicolons, tabs or bars.
 - Of LINE's misnamed delay headings, in any case, the first is quoted, even if its cells are empty. A missing or repeated column is reported before that, and a mistake in a row after it.
 - A rate is above 0, with at most three decimal places. A capacity or a delay is a whole number, and may be 0.
 - A machine counts as running until its first row.
