@@ -103,10 +103,10 @@ A conveyor's *delay* is how long a stop can go on being felt across it. Unless y
 
 The log ends at its last change. If a machine is still stopped then, say when the shift ended, as in `--end "2027-01-06 14:00:00"`.
 
-The command exits with 1 for a mistake in a file, with 2 for a wrong command line or a file that it can't read, and with 3 if it couldn't write the report. A million changes on 20 machines take a second or two, and 170 to 500 MB of memory.
+The command exits with 1 for a mistake in a file, with 2 for a wrong command line or a file that it can't read, and with 3 if it couldn't write the report. MACHINE has to be exactly a name in LINE, and SECONDS a whole number, 0 or more. A million changes on 20 machines take a second or two, and 170 to 500 MB of memory.
 
 ### When one machine sets the pace
-The output lost is normally the time that the last machine stood still, at that machine's rate. But on most lines, the faster machines stop and start all day around the slowest one, and catch up after a short jam. Counting their stops overstates the loss, and buries the faults among those waits. So name the slowest machine with `--at`, even if it's the last, and losses are counted there. The report has a note whenever a machine is slower than the one where they're counted.
+The output lost is normally the time that the last machine stood still, at that machine's rate. But on most lines, the faster machines stop and start all day around the slowest one, and catch up after a short jam. Counting their stops overstates the loss, and buries the faults among those waits. So name the slowest machine with `--at`, even if it's the last, and losses are counted there, at its rate. The report has a note whenever a machine is slower than the one where they're counted.
 
 In this example, the filler makes 60 items a minute and the packer 90:
 
@@ -143,7 +143,7 @@ Some of these use words that [The rules in full](#the-rules-in-full) explains.
 
 - **The machines' clocks must agree.** If a jam is logged even a second after the wait that it caused, the wait can begin with no cause found. The jam then gets no more of it than it lasted, and the rest is unexplained.
 - **A short stop can be overcharged** when something unlogged holds a machine up. It can be charged its own length plus the delays of the conveyors in between. With a delay of 10 minutes, a 1 s fault can get 571 items of a 20-minute wait.
-- **Losses are overstated unless they're counted at the slowest machine.** Any other machine's loss is at its own rate, and includes its logged waits for a slower neighbor.
+- **Losses can be overstated unless they're counted at the slowest machine.** Any other machine's loss is at its own rate, and includes its logged waits for a slower neighbor.
 - **A log can't show why a machine waited.** A short unlogged stop can pass as routine or as a flicker, and a long routine wait is still listed.
 - **Blame is given to seconds, and not to whole waits.** A wait's later seconds can go to a fault that began during it.
 - **Overlapping faults share no seconds.** A machine's own fault keeps its seconds, and each second of a wait goes to just one stop.
@@ -167,14 +167,14 @@ Once a wait has had a second with no cause found, it has no delay until the mach
 
 **Losing a turn** (src/absorbed.stet). An unexplained span loses its turn if it was over when the wait began and, by the time of its turn, a later and strictly longer span that leads back to a fault has begun. So flickers that a conveyor absorbed don't take a later jam's loss. An absorbed fault always keeps its turn.
 
-**What's left** (src/leftover.stet). When every turn is over, the rest of the wait goes to the longest stop that can be felt, measured whole, even if its spans lost their turns. Within that stop, it goes to the cause with the most seconds, among those that can still be felt. Both ties go to the latest. So a stumble at the restart doesn't take the blame for the jam before it.
+**What's left** (src/leftover.stet). When every turn is over, the rest of the wait goes to the longest stop that can be felt, measured whole, even if its spans lost their turns. Within that stop, it goes to the cause with the most seconds, among those whose seconds there can still be felt. Both ties go to the latest. So a stumble at the restart doesn't take the blame for the jam before it.
 
 **Shutting earlier stops out** (src/turns.stet). When a machine has run and its next wait begins with a new stop, earlier stops get no more of what's left. A stop is new if, taken whole, it began at or after the end of the machine's previous wait of that kind.
 
 ### Which episodes are routine
 A routine episode is unexplained, and has no second of the machine where losses are counted. So a fault is never routine, and nor is a flicker of that machine's own sensor. The rest depends on the machine whose wait had no cause found, and on all of that machine's seconds in the episode. One of these has to hold:
 - With `--at`, those seconds are no more than its delay on the side that it waited for, and some machine anywhere on that side has a strictly lower rate.
-- With `--flicker SECONDS`, they're no more than SECONDS. So `--flicker 0` sets nothing aside.
+- With `--flicker SECONDS`, they're no more than SECONDS. So `--flicker 0` changes nothing.
 
 ### How the log is read
 Of rows with the same time, the upper one happened first, unless the log is *newest first*. That means that no row's time is later than that of the row above it, and the first row's is later than the last row's, counting fractions of a second. Such a log is read from the bottom up, though messages still give the file's own line numbers.
@@ -201,7 +201,7 @@ A fault that began with no reason takes the first reason in that machine's follo
 - The routine table has a row for just the machines with a second in a routine episode, in line order, with their starved and blocked seconds in those episodes.
 
 **These are only tested.**
-- Reading the options and the files is only tested. That includes which files are refused, which machine or conveyor a row is about, choosing a measured delay over the capacity, and whether the log is newest first.
+- Reading the options and the files is only tested. That includes which files are refused, which machine or conveyor a row is about, choosing a measured delay over the capacity, and whether the log is newest first. Generated logs give the same report upside down, and with their reasons entered late.
 - A fault's reason, and whether a repeated state begins a new stop, are compared with a model. The proofs rely on that for what counts as one stop.
 - When a turn comes, how long it is, and who gets what's left can all decide the ranking. They're compared with a second-by-second model, and generated cases check that stumbles and flickers don't take a longer jam's loss.
 - The rest of the report is compared with a model's, with and without each of `--at` and `--flicker`. That covers its heading, each episode's text and figures, whether the routine table is shown, and all of the ranking but its two columns of losses. Saved reports check how it's lined up and printed.
