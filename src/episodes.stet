@@ -150,11 +150,10 @@ fn group_by_origin(line: [History], effects: [Effect]) -> List<Episode> {
   claim are_grouped(result, line, effects) and begin_in_order(result)
 
   groups = effects.group_by(effect => effect.span.origin)
-  var found = groups.entry_list().map(group => Episode {
-    origin: group.key,
-    cause: line[group.key.machine].stops[group.key.stop],
-    effects: group.value,
-  })
+  var found = List<Episode>()
+  for origin, group in groups {
+    found.push(Episode { origin, cause: line[origin.machine].stops[origin.stop], effects: group })
+  }
 
   proof grouping_loses_nothing(line, effects, groups, found)
 
